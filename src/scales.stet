@@ -1,0 +1,32 @@
+// Temperature scales, and the one unit in which they can all be compared exactly.
+//
+// That unit is the tick, 1/144,000,000 of a Celsius degree, counted from the freezing point of
+// water. A millionth of a degree on any scale is a whole number of ticks, so converting never
+// rounds. It's also a multiple of four, so every mark on a scale and every halfway point is an even
+// tick, and each odd tick can stand for all the real temperatures between its two neighbors.
+
+pub type Degrees = Decimal(6)
+
+// A number that's small enough to be converted to ticks.
+pub type Temperature = Degrees where -1_000_000 <= it <= 1_000_000
+
+pub const absolute_zero = -273_150_000 * 144
+
+pub table Scale | symbol: Str | ticks_per_millionth: Int | zero: Int {
+  celsius       | "C"         | 144                      | 0
+  fahrenheit    | "F"         | 80                       | -32_000_000 * 80
+  reaumur       | "R"         | 180                      | 0
+  kelvin        | "K"         | 144                      | absolute_zero
+}
+
+pub fn Scale.ticks(self, degrees: Degrees) -> Int { @zero + degrees.units * @ticks_per_millionth }
+
+// Two numbers are the same count of ticks exactly when the textbook formula converts one to the
+// other.
+pub proof fn conversions_are_exact(celsius: Temperature, other: Temperature) {
+  spec ticks = Scale.celsius.ticks(celsius)
+  claim (Scale.fahrenheit.ticks(other) == ticks)
+    == (5 * (other.units - 32_000_000) == 9 * celsius.units)
+  claim (Scale.reaumur.ticks(other) == ticks) == (5 * other.units == 4 * celsius.units)
+  claim (Scale.kelvin.ticks(other) == ticks) == (other.units == celsius.units + 273_150_000)
+}
