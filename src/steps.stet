@@ -16,28 +16,48 @@ pub type StepSize = Degrees where 0 < it <= 1000
 
 pub data Step { scale: Scale, size: StepSize, rounding: Rounding = :half_away }
 
-// What it means to round a temperature by a step. The code works backward from the result, and is
-// proved against this.
-pub spec fn rounded(step: Step, temperature: Int) -> Int {
-  number = (temperature - step.scale.zero).floor_div(step.pitch())
-  colder = step.scale.zero + number * step.pitch()
-  warmer = colder + step.pitch()
-  is_halfway = temperature - colder == warmer - temperature
-  nearest = if temperature - colder < warmer - temperature { colder } else { warmer }
-  away_from_zero = if temperature < step.scale.zero { colder } else { warmer }
-  toward_zero = if temperature < step.scale.zero { warmer } else { colder }
-  even = if number % 2 == 0 { colder } else { warmer }
-  if temperature == colder { return temperature }
+// What it means to round a temperature by a step: this is the number of the mark that it goes to.
+// The code works backward from the mark, and is proved against this.
+pub spec fn chosen_mark(step: Step, temperature: Int) -> Int {
+  opaque
+  colder = (temperature - step.scale.zero).floor_div(step.pitch())
+  warmer = colder + 1
+  above_colder = temperature - position(step, colder)
+  below_warmer = step.pitch() - above_colder
+  if above_colder == 0 { return colder }
 
+  is_halfway = above_colder == below_warmer
+  nearest = if above_colder < below_warmer { colder } else { warmer }
+  is_negative = temperature < step.scale.zero
   match step.rounding {
-    :half_away => if is_halfway { away_from_zero } else { nearest }
+    :half_away => if not is_halfway { nearest } else if is_negative { colder } else { warmer }
     :half_up => if is_halfway { warmer } else { nearest }
     :half_down => if is_halfway { colder } else { nearest }
-    :half_even => if is_halfway { even } else { nearest }
-    :truncate => toward_zero
+    :half_even => if not is_halfway { nearest } else if colder % 2 == 0 { colder } else { warmer }
+    :truncate => if is_negative { warmer } else { colder }
     :floor => colder
     :ceiling => warmer
   }
+}
+
+pub spec fn position(step: Step, number: Int) -> Int { step.scale.zero + number * step.pitch() }
+
+pub spec fn rounded(step: Step, temperature: Int) -> Int {
+  position(step, chosen_mark(step, temperature))
+}
+
+pub proof fn rounding_keeps_marks(step: Step, number: Int) {
+  claim chosen_mark(step, position(step, number)) == number
+}
+
+pub proof fn rounding_keeps_order(step: Step, colder: Int, warmer: Int) {
+  claim if colder <= warmer { chosen_mark(step, colder) <= chosen_mark(step, warmer) }
+  claim if colder <= warmer { rounded(step, colder) <= rounded(step, warmer) }
+}
+
+// Whatever the rule, rounding never moves a temperature by a whole step.
+pub proof fn rounding_stays_close(step: Step, temperature: Int) {
+  claim -step.pitch() < rounded(step, temperature) - temperature < step.pitch()
 }
 
 // The distance between two marks, in ticks.
@@ -48,12 +68,16 @@ pub fn Step.pitch(self) -> Int {
 }
 
 // The temperature of a mark, in ticks.
-pub fn Step.mark(self, number: Int) -> Int { @scale.zero + number * @pitch() }
+pub fn Step.mark(self, number: Int) -> Int {
+  claim result == position(self, number)
+
+  @scale.zero + number * @pitch()
+}
 
 // The number of the coldest mark that's at or above a temperature.
 pub fn Step.mark_from(self, temperature: Int) -> Int {
   claim every number: Int {
-    (number >= result) == (@scale.zero + number * @pitch() >= temperature)
+    (number >= result) == (position(self, number) >= temperature)
   }
 
   (temperature - @scale.zero).ceil_div(@pitch())
@@ -61,9 +85,7 @@ pub fn Step.mark_from(self, temperature: Int) -> Int {
 
 // The coldest temperature that's rounded to this mark.
 pub fn Step.threshold(self, number: Int) -> Int {
-  claim every temperature: Int {
-    (temperature >= result) == (rounded(self, temperature) >= @scale.zero + number * @pitch())
-  }
+  claim chosen_mark(self, result - 1) == number - 1 and chosen_mark(self, result) == number
 
   mark = @mark(number)
   halfway = mark - @pitch() / 2

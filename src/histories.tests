@@ -1,0 +1,27 @@
+import ./scales { Degrees }
+
+const tenths = Step { scale: :celsius, size: 0.1 }
+const fahrenheit = History { observed: Step { scale: :fahrenheit, size: 1 }, later: [tenths] }
+
+fn celsius(degrees: Degrees) -> Int { Scale.celsius.ticks(degrees) }
+
+test "12.2 C was read as 54 F, and 12.3 C can't come from a whole Fahrenheit degree" {
+  span = Span { low: Scale.fahrenheit.ticks(53.5), high: Scale.fahrenheit.ticks(54.5) - 1 }
+  expect fahrenheit.origin_of(celsius(12.2)) == Origin { first_mark: 54, last_mark: 54, span }
+  expect fahrenheit.origin_of(celsius(12.3)) is none
+}
+
+test "whole Fahrenheit degrees never give Celsius tenths that end in 5" {
+  for whole in -90..60 {
+    expect fahrenheit.origin_of(celsius(Degrees.units(whole * 1_000_000 + 500_000))) is none
+  }
+}
+
+test "a finer first step leaves several readings behind one value" {
+  history = History { observed: Step { scale: :fahrenheit, size: 0.1 }, later: [tenths] }
+  expect history.origin_of(celsius(12.2)) is some(Origin { first_mark: 539, last_mark: 540, .. })
+}
+
+test "a value with a digit that the history doesn't print is not rounded to fit" {
+  expect History { observed: tenths }.origin_of(celsius(12.200001)) is none
+}
