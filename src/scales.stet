@@ -30,3 +30,16 @@ pub proof fn conversions_are_exact(celsius: Temperature, other: Temperature) {
   claim (Scale.reaumur.ticks(other) == ticks) == (5 * other.units == 4 * celsius.units)
   claim (Scale.kelvin.ticks(other) == ticks) == (other.units == celsius.units + 273_150_000)
 }
+
+// How many decimal places it takes to write this number exactly.
+pub fn places_of(degrees: Degrees) -> Int {
+  (_, fraction) = degrees.text().without_trailing_zeros().cut('.')
+  fraction?.size else 0
+}
+
+// Writes a number with this many decimal places, or with more if it needs them.
+pub fn with_places(degrees: Degrees, places: Int) -> Text {
+  text = degrees.text()
+  shown = max(places, places_of(degrees))
+  text[..text.size - (Degrees.places - shown)].trim_suffix(".")
+}

@@ -11,3 +11,10 @@ test "water freezes and boils at the same ticks on every scale" {
 test "marks and halfway points fall on even ticks" (scale: Scale) {
   expect scale.zero % 2 == 0 and scale.ticks_per_millionth % 4 == 0
 }
+
+expect with_places(12, 0) == "12" and with_places(120, 1) == "120.0"
+expect with_places(-0.25, 1) == "-0.25"
+
+test "writing a number never changes it" (degrees: Degrees) {
+  expect Degrees.read(with_places(degrees, each(0..=6))) == degrees
+}

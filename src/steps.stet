@@ -74,6 +74,13 @@ pub fn Step.mark(self, number: Int) -> Int {
   @scale.zero + number * @pitch()
 }
 
+// What's written beside a mark, in the step's own scale.
+pub fn Step.reading(self, number: Int) -> Degrees {
+  claim @scale.zero + result.units * @scale.ticks_per_millionth == position(self, number)
+
+  Degrees.units(number * @size.units)
+}
+
 // The number of the coldest mark that's at or above a temperature.
 pub fn Step.mark_from(self, temperature: Int) -> Int {
   claim every number: Int {

@@ -1,0 +1,35 @@
+// The histories that one series is tested against.
+
+import ./histories { History }
+import ./scales { Degrees, Scale, places_of }
+
+pub type Candidates {
+  pub readonly histories: List<History>,  // in the order given, without repeats
+  pub readonly scale: Scale,              // the archive's scale, which they all end in
+  pub readonly places: Int,               // the most decimal places that any of them prints
+}
+  claim @histories.size > 0
+
+pub table Unusable | message: LogLine {
+  empty            | "there are no histories: give --history or --histories"
+  mixed_scales     | "every history has to end in the same scale, which is the archive's"
+}
+
+pub fn Candidates.new(given: [History]) -> Candidates {
+  var histories = List<History>(), places = 0
+  for history in given {
+    histories.push_unique(history)
+    places = max(places, places_of(history.last_step().size))
+  }
+
+  first = histories.first() else fail Unusable.empty
+  scale = first.archive_scale()
+  if histories.any(history => history.archive_scale() != scale) { fail Unusable.mixed_scales }
+
+  Candidates { histories, scale, places }
+}
+
+// The digit in the archive's last decimal place, so in an archive of tenths, 12 ends in 0.
+pub fn Candidates.final_digit(self, value: Degrees) -> Int {
+  value.units.abs() / 10.pow(Degrees.places - @places) % 10
+}
