@@ -1,5 +1,5 @@
 // A history is all that happened to a temperature on its way from the thermometer to the archive.
-// This module runs one backward, from an archived value to what could have been behind it.
+// This module mostly runs one backward, from an archived value to what could have been behind it.
 // Temperatures are in ticks.
 
 part proofs/histories
@@ -41,6 +41,20 @@ pub spec fn holds(span: Span, temperature: Int) -> Bool { span.low <= temperatur
 pub fn History.archive_scale(self) -> Scale { @last_step().scale }
 
 pub fn History.last_step(self) -> Step { @later.last() else @observed }
+
+// Sends a temperature through the history.
+pub fn History.archive(self, temperature: Int) -> Int {
+  claim result == archived(self, temperature)
+
+  var value = @observed.mark(@observed.round(temperature))
+  for at, step in @later {
+    invariant after_steps(@later[at..], value) == archived(self, temperature)
+
+    value = step.mark(step.round(value))
+  }
+
+  value
+}
 
 // The coldest temperature that the steps turn into `target` or something warmer.
 fn coldest_reaching(steps: [Step], target: Int) -> Int {
@@ -123,4 +137,21 @@ pub fn History.origin_of(self, value: Int) -> Origin? {
   }
 
   Origin { first_mark: first, last_mark: next - 1, span }
+}
+
+// The coldest value at or above `lowest` that the history can produce.
+pub fn History.next_value(self, lowest: Int) -> Int {
+  claim result >= lowest
+  claim every temperature: Int { not (lowest <= archived(self, temperature) < result) }
+
+  first = @first_mark_reaching(lowest)
+  proof rounding_keeps_marks(@observed, first)
+  prove every temperature: Int {
+    not (lowest <= archived(self, temperature) < after_steps(@later, position(@observed, first)))
+  } by {
+    only_later_marks_reach(self, lowest, first, chosen_mark(@observed, temperature))
+    steps_keep_order(@later, position(@observed, first), rounded(@observed, temperature))
+  }
+
+  @archive(@observed.mark(first))
 }

@@ -116,3 +116,11 @@ pub fn Step.coldest_reaching(self, target: Int) -> Int {
 
   @threshold(@mark_from(target))
 }
+
+// The number of the mark that a temperature is rounded to.
+pub fn Step.round(self, temperature: Int) -> Int {
+  claim result == chosen_mark(self, temperature)
+
+  warmer = @mark_from(temperature)
+  if temperature >= @threshold(warmer) { warmer } else { warmer - 1 }
+}
