@@ -1,0 +1,121 @@
+// Reads a series from CSV. Every row becomes an entry, which keeps its value as it was written.
+
+import csv
+import ./scales { Degrees, Temperature }
+
+pub data Entry {
+  line: Int,
+  label: Text,     // usually a date
+  archived: Text,  // the cell, untouched
+  content: Content,
+}
+
+pub type Content = missing | number(Temperature) | flawed(Flaw)
+
+// Why a value fits no history.
+pub table Flaw        | reason: Str {
+  not_a_number        | "not a number"
+  too_many_digits     | "more digits than a history can give"
+  below_absolute_zero | "below absolute zero"
+  unreachable         | "no history produces it"
+}
+
+pub data Layout {
+  column: Text? = none,      // the column of values
+  labels: List<Text> = [],   // the columns that name a row
+  missing: List<Text> = [],  // what the archive writes where it has no value
+}
+
+pub type Problem =
+  | no_header
+  | which_column
+  | unknown_column(Text)
+  | repeated_column(Text)
+  | ragged_row(line: Int)
+
+Problem is Shown {
+  fn text(self) -> LogLine {
+    match self {
+      :no_header => "the first line has to name the columns, if there's more than one"
+      :which_column => "there are more than two columns, so name the values' with --column"
+      :unknown_column(name) => "no column is called {name}"
+      :repeated_column(name) => "more than one column is called {name}"
+      :ragged_row(line) => "line {line} doesn't have as many cells as the first line"
+    }
+  }
+}
+
+// Transcriptions often have a decimal comma, or a printer's minus sign.
+fn plain_spelling(cell: Str) -> Text { cell.trim().replace(",", ".").replace("\u{2212}", "-") }
+
+fn Layout.means_missing(self, cell: Str) -> Bool {
+  text = plain_spelling(cell)
+  number = Degrees.read(text)
+  text.lower_ascii() is "" | "na" | "nan" or @missing.any(marker => {
+    plain = plain_spelling(marker)
+    plain == text or (number is not none and Degrees.read(plain) == number)
+  })
+}
+
+fn Layout.content_of(self, cell: Str) -> Content {
+  if @means_missing(cell) { return :missing }
+
+  text = plain_spelling(cell)
+  if Degrees.read(text) is some(degrees) and Temperature.of(degrees) is some(value) {
+    return :number(value)
+  }
+
+  is_numeral = text.bytes.any(byte => byte.is_digit()) and text.to_float() is not none
+  :flawed(if is_numeral { :too_many_digits } else { :not_a_number })
+}
+
+// A first row that looks like data is never taken for a header, which would lose its value.
+fn Layout.is_header(self, row: [Text]) -> Bool {
+  @column is not none
+    or not (row.any(cell => begins_as_number(cell)) or @means_missing(row[row.size - 1]))
+}
+
+fn begins_as_number(cell: Str) -> Bool {
+  plain_spelling(cell).trim_chars(ascii_set("+-.")).get(0) is some(byte) and byte.is_digit()
+}
+
+fn find_column(header: [Text], name: Str) -> Int {
+  if header.count(cell => cell.trim() == name) > 1 { fail Problem.repeated_column(name) }
+
+  header.find_where(cell => cell.trim() == name) else fail Problem.unknown_column(name)
+}
+
+type Columns { count: Int, value: Int, labels: List<Int> }
+
+fn Layout.columns(self, first_row: [Text]) -> Columns {
+  count = first_row.size
+  if count > 1 and not @is_header(first_row) { fail Problem.no_header }
+  if count > 2 and @column is none { fail Problem.which_column }
+
+  value = if @column is some(name) { find_column(first_row, name) } else { count - 1 }
+  var labels = @labels.map(name => find_column(first_row, name))
+  if labels.is_empty() and value != 0 { labels.push(0) }
+
+  Columns { count, value, labels }
+}
+
+fn Layout.entry(self, columns: Columns, row: [Text], line: Int) -> Entry {
+  if row.size != columns.count { fail Problem.ragged_row(line) }
+
+  label = columns.labels.map(at => row[at].trim()).join(" ")
+  Entry { line, label, archived: row[columns.value], content: @content_of(row[columns.value]) }
+}
+
+pub fn parse(text: Str, layout: Layout) -> List<Entry> {
+  var reader = csv.reader(text, csv.guess_separator(text)), entries = List<Entry>()
+  if not reader.next() { return entries }
+
+  columns = layout.columns(reader.row)
+  if not layout.is_header(reader.row) {
+    entries.push(layout.entry(columns, reader.row, reader.line))
+  }
+
+  while reader.next() { entries.push(layout.entry(columns, reader.row, reader.line)) }
+
+  entries
+}

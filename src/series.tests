@@ -1,0 +1,54 @@
+fn contents(text: Str, layout: Layout = Layout {}) -> List<Content> {
+  parse(text, layout).map(entry => entry.content)
+}
+
+test "with two columns, the first is the label, and the value is kept as it's written" {
+  expect parse("date,temp\r\n\r\n1850-01-01, 12.20\r\n", Layout {})
+    == [Entry { line: 3, label: "1850-01-01", archived: " 12.20", content: :number(12.2) }]
+}
+
+test "a single column needs no header, and never loses its first value" {
+  expect contents(each("1.5\n-2\n", "temp\n1.5\n-2", "\u{feff}1.5\n-2"))
+    == [:number(1.5), :number(-2)]
+  expect contents("NA\n1") == [:missing, :number(1)]
+  expect contents("-1.5?\n1") == [:flawed(:not_a_number), :number(1)]
+  expect contents(each("", "temp\n")).is_empty()
+}
+
+test "columns are chosen by name" {
+  layout = Layout { column: "min", labels: ["year", "month"] }
+  expect parse("year\tmonth\tmin\tmax\n1850\t1\t-3\t4\n", layout)
+    == [Entry { line: 2, label: "1850 1", archived: "-3", content: :number(-3) }]
+}
+
+test "a decimal comma and a printer's minus sign are understood" {
+  expect contents("Tag;Temp\n1;12,2\n2;\u{2212}0,6\n") == [:number(12.2), :number(-0.6)]
+}
+
+test "a list with decimal commas isn't mistaken for two columns" {
+  expect contents("12,2\n12,8\n") fails Problem.no_header
+  expect contents("temp\n12,2\n12,8\n") fails Problem.ragged_row(2)
+}
+
+test "blanks and markers are missing values" {
+  layout = Layout { missing: ["-99.9", "M"] }
+  expect contents("day,t\n1,{each("", " ", "NA", "NaN", "-99.90", "M")}", layout) == [:missing]
+}
+
+test "what can't be held exactly is flagged, and not rounded" {
+  expect contents(each("12.199999999", "1000001", "1e30")) == [:flawed(:too_many_digits)]
+  expect contents("t\n{each("12.2*", "inf", "-", "1.2.3")}") == [:flawed(:not_a_number)]
+  expect contents("12.200000000") == [:number(12.2)]
+}
+
+test "a file whose values can't be found for sure is refused" {
+  expect contents("1850-01-01,illegible\n") fails Problem.no_header
+  expect contents("a,b,c\n") fails Problem.which_column
+  expect contents("a,b\n", Layout { column: "c" }) fails Problem.unknown_column("c")
+  expect contents("a,a\n", Layout { column: "a" }) fails Problem.repeated_column("a")
+  expect contents("a,b\n1,2\n3\n") fails Problem.ragged_row(3)
+}
+
+test "no text makes the reader panic" (text: Text, layout: Layout) {
+  _ = parse(text, layout) catch _ { return }
+}
