@@ -1,0 +1,66 @@
+// How strongly one archived value speaks for each history.
+//
+// Over a degree or so, the weather favors no temperature above its neighbor. So the chance of a
+// value is in proportion to the width of the range of temperatures that lead to it. Whole
+// Fahrenheit degrees reach only 18 in 100 of the Celsius tenths, but each of those from 5.6 times
+// the width.
+//
+// A score is the logarithm of such a chance, in millionths. It's a whole number so that sums don't
+// depend on their order, and equal fits come out exactly equal.
+
+import ./histories { History, Origin, Span }
+import ./steps { Rounding, Step }
+
+const score_unit = 1_000_000.0
+
+// As in "100 to 1".
+pub type Odds = Int where it >= 1
+
+pub fn score_of(odds: Odds) -> Int {
+  (F64(odds).ln() * score_unit).round().to_int() else panic("the logarithm of an Int is below 44")
+}
+
+pub fn odds_of(score: Int) -> F64 { (F64(score) / score_unit).exp() }
+
+// The rule that a rounding follows on one side of zero.
+table one_sided(rounding: Rounding, is_negative: Bool) -> Rounding {
+  :half_away | false => :half_up
+  :half_away | true  => :half_down
+  :truncate  | false => :floor
+  :truncate  | true  => :ceiling
+  _          | _     => rounding
+}
+
+// Returns the step as it acts on this temperature's side of zero, and applies it.
+fn apply_one_sided(step: Step, edit temperature: Int) -> Step {
+  rounding = one_sided(step.rounding, temperature < step.scale.zero)
+  temperature = step.mark(step.round(temperature))
+  Step { ..step, rounding }
+}
+
+// An odd tick at either end stands for an open end, so this measures between the even ones.
+fn width(span: Span) -> Int { 2 * (span.high.ceil_div(2) - span.low.floor_div(2)) }
+
+// A rounding that's mirrored at zero has a seam there: truncation gives 0 twice the usual width.
+// Counting that would let every 0 speak for truncation, with no value ever speaking against it. So
+// this measures the width that the value would have if there were no seam.
+fn fair_width(history: History, value: Int, origin: Origin) -> Int {
+  var temperature = origin.span.high
+  var seamless = History { observed: apply_one_sided(history.observed, edit temperature) }
+  for step in history.later { seamless.later.push(apply_one_sided(step, edit temperature)) }
+
+  same_value = seamless.origin_of(value) else panic("both histories agree on that temperature")
+  width(same_value.span)
+}
+
+// Returns each history's score for a value in ticks, or none if no history can produce it.
+// A history that can't produce it has to call it a stray, such as a slip of the pen. It then scores
+// `stray_cost` below the weakest that can, so one slip doesn't rule out a history.
+pub fn scores(histories: [History], value: Int, stray_cost: Int) -> List<Int>? {
+  fits = histories.map(history => {
+    history.origin_of(value).map(origin => score_of(fair_width(history, value, origin)))
+  })
+
+  weakest = try fits.filter_map(fit => fit).min()
+  fits.map(fit => fit else weakest - stray_cost)
+}

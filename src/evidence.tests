@@ -1,0 +1,33 @@
+import ./helpers { candidates_of }
+import ./notation { parse_history }
+import ./scales { Degrees, Scale }
+
+// How many times likelier the first history makes a Celsius value than the second does.
+fn lead(first: Str, second: Str, value: Degrees) -> Text {
+  histories = [parse_history(first), parse_history(second)]
+  both = scores(histories, Scale.celsius.ticks(value), score_of(1000)) else panic("one fits")
+  odds_of(both[0] - both[1]).to_fixed(3)
+}
+
+expect lead("1F/0.1C", "0.1C", 12.2) == "5.556"
+expect lead("1F/0.1C", "0.1C", 12.3) == "0.001"
+
+test "a value that two Fahrenheit tenths lead to is likelier than one that just one does" {
+  expect lead("0.1F/0.1C", "0.1C", 12.2) == "1.111"
+  expect lead("0.1F/0.1C", "0.1C", 12.5) == "0.556"
+}
+
+test "a value that no history produces has no scores" {
+  expect scores(candidates_of("1F/0.1C 1C").histories, Scale.celsius.ticks(12.3), 0) is none
+}
+
+test "roundings that leave the same digits score exactly the same, even at zero" {
+  histories =
+    candidates_of("1C 1C:truncate 1C:floor 1C:half-even 0.5C/1C 0.1C/1C:truncate").histories
+  expect scores(histories, Scale.celsius.ticks(Degrees(each(-3..=3))), 1) is some(row)
+    and row.min() == row.max()
+}
+
+test "every value that a history produces has a score" (history: History, temperature: i32) {
+  expect scores([history], history.archive(Int(temperature)), 0) is not none
+}
