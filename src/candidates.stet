@@ -1,10 +1,11 @@
 // The histories that one series is tested against.
 
 import ./histories { History }
+import ./notation { history_text }
 import ./scales { Degrees, Scale, places_of }
 
 pub type Candidates {
-  pub readonly histories: List<History>,  // in the order given, without repeats
+  pub readonly histories: List<History>,  // without repeats
   pub readonly scale: Scale,              // the archive's scale, which they all end in
   pub readonly places: Int,               // the most decimal places that any of them prints
 }
@@ -21,6 +22,9 @@ pub fn Candidates.new(given: [History]) -> Candidates {
     histories.push_unique(history)
     places = max(places, places_of(history.last_step().size))
   }
+
+  // The search breaks ties by position, so the order that they were given in mustn't survive.
+  histories.sort_by(history => history_text(history))
 
   first = histories.first() else fail Unusable.empty
   scale = first.archive_scale()

@@ -12,15 +12,15 @@ fn refusal(message: Str) -> CommandResult {
 
 test "values lists what each history can produce" with scenarios {
   stdout = """
+    0.5R/1C:truncate
+          0.0C  from -0.5R to 0.5R
+      Final digits that never appear: 1 2 3 4 5 6 7 8 9
+
     1F/0.1C
          -0.6C  from 31F
           0.0C  from 32F
           0.6C  from 33F
       Final digits that never appear: 1 2 3 4 5 7 8 9
-
-    0.5R/1C:truncate
-          0.0C  from -0.5R to 0.5R
-      Final digits that never appear: 1 2 3 4 5 6 7 8 9
 
     """
   with_tool(() => {
@@ -32,7 +32,7 @@ test "values lists what each history can produce" with scenarios {
 test "histories come from a file too" with scenarios {
   with_tool(() => {
     listing = run_command("values --histories histories").stdout
-    expect listing.contains("never appear: 5\n\n0.1C\n") and listing.ends_with("appear: none\n")
+    expect listing.contains("appear: none\n\n1F/0.1C\n") and listing.ends_with("appear: 5\n")
   })
 }
 

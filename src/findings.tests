@@ -1,0 +1,95 @@
+import random
+import ./helpers { candidates_of }
+import ./notation { history_text, parse_history }
+import ./scales { Degrees }
+
+const usual = Caution { change_odds: 10_000, stray_odds: 1000, close_odds: 100 }
+const six = "0.1C 0.5C 1C 0.1F/0.1C 1F/0.1C 0.5R/0.1C"
+
+// Made-up daily temperatures, and what the archive says once each era's history has had them.
+type Station { truths: List<Int>, text: Text }
+
+fn station(eras: [(Str, Int)], seed: Int) -> Station {
+  var rng = random.new(seed), made = Station { truths: [], text: "" }
+  for (text, days) in eras {
+    history = parse_history(text)
+    for _ in 0..days {
+      celsius = 4.0 + 10.0 * (F64(made.truths.size) / 58.1).sin() + 4.0 * rng.normal()
+      truth = (celsius * 144e6).to_int() else panic("that's a temperature")
+      made.truths.push(truth)
+      made.text.add("{Degrees.units(history.archive(truth) / 144)}\n")
+    }
+  }
+
+  made
+}
+
+fn findings_of(text: Str, given: Str) -> Findings {
+  investigate(series.parse(text, series.Layout {}), candidates_of(given), usual)
+}
+
+// Each period's histories, in the candidates' order.
+fn named(findings: Findings, given: Str) -> List<Text> {
+  histories = candidates_of(given).histories
+  findings.periods.map(period => {
+    period.fits.map(fit => history_text(histories[fit.history])).sorted().join(" ")
+  })
+}
+
+test "changes of practice are found, and the ranges hold the true temperatures" {
+  made = station([("0.5R/0.1C", 300), ("1F/0.1C", 300), ("0.5C", 200), ("0.1C", 600)], each(0..5))
+  findings = findings_of(made.text, six)
+  expect named(findings, six) == ["0.5R/0.1C", "1F/0.1C", "0.5C", "0.1C"]
+  for at, change in [0, 300, 600, 800] {
+    period = findings.periods[at]
+    expect period.earliest_start <= change <= period.latest_start
+    expect period.latest_start - period.earliest_start < 20
+  }
+
+  for at, truth in made.truths {
+    range = findings.explained[at].offer.range
+    expect range.low <= truth <= range.high
+  }
+}
+
+test "a steady practice is one period, even where only the digits' frequencies show it" {
+  history = each("0.1C", "0.1F/0.1C", "1C", "1F/0.1C")
+  expect named(findings_of(station([(history, 3000)], 1).text, six), six) == [history]
+}
+
+test "histories that leave the same digits tie, in a climate that crosses zero" {
+  given = "0.1C 0.5C/1C 1C 1C:truncate"
+  findings = findings_of(station([(each("0.5C/1C", "1C", "1C:truncate"), 1000)], 1).text, given)
+  expect named(findings, given) == ["0.5C/1C 1C 1C:truncate"]
+  expect findings.periods[0].fits.all(fit => fit.shortfall == 0)
+}
+
+test "one value is too few to choose a history" {
+  expect named(findings_of("10.0", six), six) == ["0.1C 0.1F/0.1C 0.5C 0.5R/0.1C 1C 1F/0.1C"]
+}
+
+test "a slip of the pen is a stray, and doesn't split its period" {
+  half = station([("1F/0.1C", 50)], 1).text
+  findings = findings_of("{half}12.3\n{half}", six)
+  expect named(findings, six) == ["1F/0.1C"]
+  expect findings.explained.filter(each => each.is_stray).map(each => each.entry.line) == [51]
+}
+
+test "values that fit nothing are set aside, each with its reason" {
+  findings = findings_of("12.2\n12.25\nNA\n-9999\n1o.0\n", six)
+  expect findings.unfit.map(each => (each.entry.line, each.flaw))
+    == [(2, Flaw.unreachable), (4, Flaw.below_absolute_zero), (5, Flaw.not_a_number)]
+  expect findings.explained.size == 1 and findings.missing.size == 1
+}
+
+test "with nothing to explain there are no periods" {
+  expect findings_of(each("", "NA", "12.25"), six).periods.is_empty()
+}
+
+type Tenths = Int where -30 <= it <= 30
+
+test "the order of the candidates changes nothing" (values: List<Tenths>) {
+  text = values.map(tenths => "{Degrees.units(tenths * 100_000)}\n").join("")
+  expect findings_of(text, "1C 1F/0.1C 0.5R/0.1C 1C:floor")
+    == findings_of(text, "1C:floor 0.5R/0.1C 1F/0.1C 1C")
+}
