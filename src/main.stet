@@ -4,9 +4,13 @@ import cli
 import io
 import ./candidates { Candidates }
 import ./catalog
+import ./evidence { Odds }
+import ./findings { Caution, Findings }
 import ./histories { History }
 import ./notation
+import ./readings
 import ./scales { Temperature }
+import ./series
 
 // Works out the scale and rounding step behind converted temperature records.
 // A history is written as its steps: 1F/0.1C is whole Fahrenheit degrees, later printed in Celsius
@@ -19,7 +23,17 @@ data Options {
 }
 
 type Command =
-  | values(Window)  // list the values that each history can produce
+  | readings(series: cli.FileOrDash, Inquiry)  // print each value's readings and ranges, as CSV
+  | values(Window)                             // list the values that each history can produce
+
+data Inquiry {
+  column: Text?,               // the column of values, if there are more than two columns
+  label: List<Text>,           // a column that names each row, if not the first
+  missing: List<Text>,         // a marker for no value, besides a blank, NA and NaN
+  change_odds: Odds = 10_000,  // the odds against a change of practice at any one value
+  stray_odds: Odds = 1000,     // the odds against a value that its period's history can't produce
+  close_odds: Odds = 100,      // report every explanation that the best beats by at most these odds
+}
 
 data Window {
   from: Temperature = 0,  // the lowest value to list
@@ -28,6 +42,10 @@ data Window {
 
 Options is cli.Cli {
   history as "-H --history HISTORY", histories as "--histories FILE", command as "COMMAND"
+}
+
+Inquiry is cli.Cli {
+  column as "--column NAME", label as "--label NAME", missing as "--missing MARKER"
 }
 
 Window is cli.Cli { from as "--from DEGREES", to as "--to DEGREES" }
@@ -61,6 +79,20 @@ fn read_candidates(options: Options) -> Candidates {
   Candidates(given) catch unusable { fail Failure.bad_input(unusable.message) }
 }
 
+fn investigate(file: cli.FileOrDash, inquiry: Inquiry, candidates: Candidates) -> Findings {
+  bytes = io.reader_or_stdin(file.path()).read_all() catch e { fail Failure.read_failed("{e}") }
+  text = bytes.utf8() else fail Failure.bad_input("{file}: the text isn't UTF-8")
+  layout = series.Layout { column: inquiry.column, labels: inquiry.label, missing: inquiry.missing }
+  entries = series.parse(text, layout) catch e { fail Failure.bad_input("{file}: {e}") }
+  caution = Caution {
+    change_odds: inquiry.change_odds,
+    stray_odds: inquiry.stray_odds,
+    close_odds: inquiry.close_odds,
+  }
+
+  findings.investigate(entries, candidates, caution)
+}
+
 fn print(write: fn(fn([u8]) fails io.Error) fails io.Error) {
   io.with_stdout(write) catch e { fail Failure.write_failed("the output is incomplete: {e}") }
 }
@@ -68,6 +100,15 @@ fn print(write: fn(fn([u8]) fails io.Error) fails io.Error) {
 fn run(options: Options) {
   candidates = read_candidates(options)
   match options.command {
+    :readings(file, inquiry) => {
+      found = investigate(file, inquiry, candidates)
+      print(add => readings.write(found, candidates, add))
+
+      // The table usually goes to a file, where these would be easy to miss.
+      if not found.unfit.is_empty() {
+        Log.line("detective: values that fit no history, and are marked unfit: {found.unfit.size}")
+      }
+    }
     :values(window) => print(add => catalog.write(candidates, window.from, window.to, add))
   }
 }

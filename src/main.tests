@@ -48,3 +48,57 @@ test "unusable histories are refused" with scenarios {
     expect run_command("values -H 1C --from 2 --to 1").exit_code == 2
   })
 }
+
+test "readings has a row for every row, with the value as it was written" with scenarios {
+  input = "day,temp\na,12.2\nb,12.80\nc,NA\nd,12.25\ne,-0.6\nf,13\ng,\"1,2?\"\nh,-9999\n"
+  stdout = """
+    line,label,archived,status,period,low,high,outer_low,outer_high,readings
+    2,a,12.2,fits,1,11.944,12.500,11.944,12.500,54F by 1F/0.1C
+    3,b,12.80,fits,1,12.500,13.056,12.500,13.056,55F by 1F/0.1C
+    4,c,NA,missing,,,,,,
+    5,d,12.25,unfit: no history produces it,,,,,,
+    6,e,-0.6,fits,1,-0.834,-0.277,-0.834,-0.277,31F by 1F/0.1C
+    7,f,13,stray,1,12.950,13.050,12.950,13.050,13.0C by 0.1C
+    8,g,"1,2?",unfit: not a number,,,,,,
+    9,h,-9999,unfit: below absolute zero,,,,,,
+
+    """
+  stderr = "detective: values that fit no history, and are marked unfit: 3\n"
+  with_tool(() => {
+    expect run_command(
+      "readings - --histories histories --stray-odds 5 --close-odds 2",
+      input: input,
+    ) == CommandResult { stdout, stderr }
+  })
+}
+
+test "tied histories each offer their readings, and the range holds them all" with scenarios {
+  with_tool(() => {
+    expect run_command("readings - -H 1F -H 1F:floor -H 0.5F/1F", input: "54").stdout.ends_with(
+      "\n1,,54,fits,1,53.250,55.000,53.250,55.000,"
+        + "53.5F to 54.0F by 0.5F/1F | 54F by 1F | 54F by 1F:floor\n"
+    )
+  })
+}
+
+test "the options choose the columns and the missing values" with scenarios {
+  with_tool(() => {
+    write_file("wide", "y;m;min;max\n1850;1;-99,9;4\n")
+    expect run_command(
+      "readings wide -H 1C --column min --label y --label m --missing -99.9"
+    ).stdout.ends_with("\n2,1850 1,\"-99,9\",missing,,,,,,\n")
+  })
+}
+
+test "an unusable series is refused" with scenarios {
+  with_tool(() => {
+    write_file("wide", "a,b,c\n")
+    write_file("latin", [0xb0])
+    expect run_command("readings wide -H 1C")
+      == refusal("wide: there are more than two columns, so name the values' with --column")
+    expect run_command("readings latin -H 1C") == refusal("latin: the text isn't UTF-8")
+    expect run_command("readings - -H 1C", input: "t\n\"1\n").exit_code == 1
+    expect run_command("readings absent -H 1C").exit_code == 2
+    expect run_command("readings wide -H 1C --close-odds 0").exit_code == 2
+  })
+}

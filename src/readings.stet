@@ -1,0 +1,79 @@
+// The `readings` command: a CSV row for each row of the series.
+
+import csv
+import io
+import ./candidates { Candidates }
+import ./findings { Explained, Findings }
+import ./histories { Span }
+import ./notation { history_text, readings_text }
+import ./scales { Degrees, Scale, with_places }
+import ./series { Entry }
+import ./steps { Step }
+
+const header: List<Text> = [
+  "line", "label", "archived", "status", "period", "low", "high", "outer_low", "outer_high",
+  "readings",
+]
+
+// A span's ends in thousandths of a degree, rounded outward.
+fn bounds(span: Span, scale: Scale) -> (Degrees, Degrees) {
+  spec thousandth = 1000 * scale.ticks_per_millionth
+  claim 0 <= span.low - (scale.zero + result.0.units * scale.ticks_per_millionth) < thousandth
+  claim 0 <= scale.zero + result.1.units * scale.ticks_per_millionth - span.high < thousandth
+
+  down = Step { scale, size: 0.001, rounding: :floor }
+  up = Step { scale, size: 0.001, rounding: :ceiling }
+  (down.reading(down.round(span.low)), up.reading(up.round(span.high)))
+}
+
+fn first_cells(entry: Entry, status: Str) -> List<Text> {
+  ["{entry.line}", entry.label, entry.archived, status]
+}
+
+fn explained_cells(value: Explained, candidates: Candidates) -> List<Text> {
+  var cells = first_cells(value.entry, if value.is_stray { "stray" } else { "fits" })
+  cells.push("{value.period + 1}")
+  for span in [value.offer.range, value.offer.outer_range] {
+    (low, high) = bounds(span, candidates.scale)
+    cells.push(with_places(low, 3))
+    cells.push(with_places(high, 3))
+  }
+
+  readings = value.offer.proposals.map(proposal => {
+    history = candidates.histories[proposal.history]
+    "{readings_text(history, proposal.origin)} by {history_text(history)}"
+  })
+
+  cells.push(readings.join(" | "))
+  cells
+}
+
+// A position in one of the findings' lists.
+type Place = explained(Int) | unfit(Int) | missing(Int)
+
+fn in_file_order(findings: Findings) -> List<(Int, Place)> {
+  var places = List<(Int, Place)>()
+  for at, value in findings.explained { places.push((value.entry.line, :explained(at))) }
+  for at, value in findings.unfit { places.push((value.entry.line, :unfit(at))) }
+  for at, entry in findings.missing { places.push((entry.line, :missing(at))) }
+  places.sort_by_int(((line, _)) => line)
+  places
+}
+
+pub fn write(findings: Findings, candidates: Candidates, add: fn([u8]) fails io.Error) {
+  // A writer for spreadsheets would put a quote mark before some archived values.
+  var writer = csv.Writer.for_programs(',', line_ending: :lf)
+  writer.write_row(header)
+  add(writer.take_text())
+  for (_, place) in in_file_order(findings) {
+    var cells = match place {
+      :explained(at) => explained_cells(findings.explained[at], candidates)
+      :unfit(at) => first_cells(findings.unfit[at].entry, "unfit: {findings.unfit[at].flaw.reason}")
+      :missing(at) => first_cells(findings.missing[at], "missing")
+    }
+
+    cells.grow_to(header.size, "")
+    writer.write_row(cells)
+    add(writer.take_text())
+  }
+}
