@@ -9,6 +9,7 @@ import ./findings { Caution, Findings }
 import ./histories { History }
 import ./notation
 import ./readings
+import ./report
 import ./scales { Temperature }
 import ./series
 
@@ -23,6 +24,7 @@ data Options {
 }
 
 type Command =
+  | periods(series: cli.FileOrDash, Inquiry)   // report the likely periods, and what fits nothing
   | readings(series: cli.FileOrDash, Inquiry)  // print each value's readings and ranges, as CSV
   | values(Window)                             // list the values that each history can produce
 
@@ -100,6 +102,10 @@ fn print(write: fn(fn([u8]) fails io.Error) fails io.Error) {
 fn run(options: Options) {
   candidates = read_candidates(options)
   match options.command {
+    :periods(file, inquiry) => {
+      found = investigate(file, inquiry, candidates)
+      print(add => add(report.text(found, candidates)))
+    }
     :readings(file, inquiry) => {
       found = investigate(file, inquiry, candidates)
       print(add => readings.write(found, candidates, add))
