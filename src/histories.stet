@@ -35,6 +35,10 @@ pub spec fn archived(history: History, temperature: Int) -> Int {
   after_steps(history.later, rounded(history.observed, temperature))
 }
 
+pub spec fn produces(history: History, value: Int) -> Bool {
+  any temperature: Int { archived(history, temperature) == value }
+}
+
 pub spec fn holds(span: Span, temperature: Int) -> Bool { span.low <= temperature <= span.high }
 
 // The scale that the history leaves its values in.
