@@ -8,7 +8,7 @@
 // A score is the logarithm of such a chance, in millionths. It's a whole number so that sums don't
 // depend on their order, and equal fits come out exactly equal.
 
-import ./histories { History, Origin, Span }
+import ./histories { History, Origin, Span, produces }
 import ./steps { Rounding, Step }
 
 const score_unit = 1_000_000.0
@@ -57,6 +57,10 @@ fn fair_width(history: History, value: Int, origin: Origin) -> Int {
 // A history that can't produce it has to call it a stray, such as a slip of the pen. It then scores
 // `stray_cost` below the weakest that can, so one slip doesn't rule out a history.
 pub fn scores(histories: [History], value: Int, stray_cost: Int) -> List<Int>? {
+  claim if result is none {
+    every history in histories { not produces(history, value) }
+  }
+
   fits = histories.map(history => {
     history.origin_of(value).map(origin => score_of(fair_width(history, value, origin)))
   })

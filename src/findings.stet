@@ -2,8 +2,9 @@
 
 import ./candidates { Candidates }
 import ./evidence { Odds, score_of }
+import ./histories { produces }
 import ./periods { Period }
-import ./proposals { Offer }
+import ./proposals { Offer, is_honest }
 import ./scales { Temperature, absolute_zero }
 import ./search
 import ./series { Entry, Flaw }
@@ -35,43 +36,95 @@ pub data Findings {
 
 type Scored { entry: Entry, value: Temperature }
 
-pub fn investigate(
-  take entries: List<Entry>,
-  candidates: Candidates,
-  caution: Caution,
-) -> Findings {
-  var scored = List<Scored>(), scores = List<List<Int>>()
-  var unfit = List<Unfit>(), missing = List<Entry>()
-  stray_cost = score_of(caution.stray_odds)
-  for entry in take entries {
+type Sifted {
+  scored: List<Scored> = [],
+  scores: List<List<Int>> = [],  // a row for each of `scored`
+  unfit: List<Unfit> = [],
+  missing: List<Entry> = [],
+}
+
+spec fn is_rightly_unfit(unfit: Unfit, candidates: Candidates) -> Bool {
+  match unfit.entry.content {
+    :missing => false
+    :flawed(flaw) => unfit.flaw == flaw
+    :number(value) => {
+      ticks = candidates.scale.ticks(value)
+      if ticks < absolute_zero { return unfit.flaw is :below_absolute_zero }
+
+      unfit.flaw is :unreachable
+        and every history in candidates.histories { not produces(history, ticks) }
+    }
+  }
+}
+
+// Scores the values that some history can produce, and sets the other entries aside.
+fn sift(entries: [Entry], candidates: Candidates, stray_cost: Int) -> Sifted {
+  claim every each in result.scored { each.entry.content == :number(each.value) }
+  claim every each in result.unfit { is_rightly_unfit(each, candidates) }
+  claim every entry in result.missing { entry.content is :missing }
+  claim result.scored.size + result.unfit.size + result.missing.size == entries.size
+  claim every entry in entries {
+    result.scored.any(each => each.entry == entry)
+      or result.unfit.any(each => each.entry == entry)
+      or result.missing.has(entry)
+  }
+
+  var sifted = Sifted {}
+  for entry in entries {
     match entry.content {
-      :missing => missing.push(entry)
-      :flawed(flaw) => unfit.push(Unfit { entry, flaw })
+      :missing => sifted.missing.push(entry)
+      :flawed(flaw) => sifted.unfit.push(Unfit { entry, flaw })
       :number(value) => {
         ticks = candidates.scale.ticks(value)
         if ticks < absolute_zero {
-          unfit.push(Unfit { entry, flaw: :below_absolute_zero })
+          sifted.unfit.push(Unfit { entry, flaw: :below_absolute_zero })
         } else if evidence.scores(candidates.histories, ticks, stray_cost) is some(row) {
-          scored.push(Scored { entry, value })
-          scores.push(row)
+          sifted.scored.push(Scored { entry, value })
+          sifted.scores.push(row)
         } else {
-          unfit.push(Unfit { entry, flaw: :unreachable })
+          sifted.unfit.push(Unfit { entry, flaw: :unreachable })
         }
       }
     }
   }
 
+  sifted
+}
+
+spec fn is_rightly_explained(explained: Explained, candidates: Candidates) -> Bool {
+  explained.entry.content == :number(explained.value)
+    and is_honest(explained.offer, candidates.histories, candidates.scale.ticks(explained.value))
+}
+
+pub fn investigate(entries: [Entry], candidates: Candidates, caution: Caution) -> Findings {
+  claim every each in result.explained { is_rightly_explained(each, candidates) }
+  claim every each in result.unfit { is_rightly_unfit(each, candidates) }
+  claim every entry in result.missing { entry.content is :missing }
+
+  // No entry is lost, changed or made up.
+  claim result.explained.size + result.unfit.size + result.missing.size == entries.size
+  claim every entry in entries {
+    result.explained.any(each => each.entry == entry)
+      or result.unfit.any(each => each.entry == entry)
+      or result.missing.has(entry)
+  }
+
+  Sifted { scored, scores, unfit, missing } =
+    sift(entries, candidates, score_of(caution.stray_odds))
   margin = score_of(caution.close_odds)
   found = search.search(scores, candidates.histories.size, score_of(caution.change_odds), margin)
   divided = periods.divide(scores, found.best, margin)
 
   var explained = List<Explained>(), period = 0
-  for at, Scored { entry, value } in take scored {
+  for at, Scored { entry, value } in scored {
+    invariant explained.size == at
+    invariant every done in 0..at { explained[done].entry == scored[done].entry }
+    invariant every each in explained { is_rightly_explained(each, candidates) }
+
     if at == divided[period].end { period += 1 }
-    offer =
-      proposals.offer(candidates.histories, candidates.scale.ticks(value), found.plausible[at])
-    is_stray =
-      not divided[period].fits.any(fit => offer.proposals.any(each => each.history == fit.history))
+    ticks = candidates.scale.ticks(value)
+    offer = proposals.offer(candidates.histories, ticks, found.plausible[at])
+    is_stray = not divided[period].fits.any(fit => offer.includes(fit.history))
     explained.push(Explained { entry, value, period, is_stray, offer })
   }
 

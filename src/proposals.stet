@@ -12,6 +12,10 @@ pub data Offer {
   outer_range: Span,  // holds it if any candidate at all is
 }
 
+pub fn Offer.includes(self, history: Int) -> Bool {
+  @proposals.any(proposal => proposal.history == history)
+}
+
 // The proposal's readings reproduce the value through its history, and no other reading does.
 pub spec fn is_exact(proposal: Proposal, histories: [History], value: Int) -> Bool {
   0 <= proposal.history < histories.size
