@@ -4,35 +4,100 @@
 // names a history for each position. Its total is the sum of those scores, less `change_cost` for
 // each place where the history changes. This is the Viterbi algorithm, run from both ends.
 
+part proofs/search
+
 pub data Search {
   best: List<Int>,             // an assignment with the highest total
   plausible: List<List<Int>>,  // at each position, the histories of all assignments that come close
 }
 
+pub spec fn is_assignment(choices: [Int], size: Int, count: Int) -> Bool {
+  choices.size == size and every history in choices { 0 <= history < count }
+}
+
+// The total of an assignment, or of the start of one.
+pub spec fn total(scores: [List<Int>], change_cost: Int, choices: [Int]) -> Int {
+  history = choices.last() else return 0
+  at = choices.size - 1
+  score = if at < scores.size and 0 <= history < scores[at].size { scores[at][history] } else { 0 }
+  cost = if at > 0 and choices[at - 1] != history { change_cost } else { 0 }
+  total(scores, change_cost, choices[..at]) + score - cost
+}
+
 fn highest(totals: [Int]) -> Int { totals[leader(totals)] }
 
 fn leader(totals: [Int]) -> Int {
-  totals.find_max_by(total => total) else panic("there's at least one history")
+  claim 0 <= result < totals.size and totals[result] == top(totals)
+
+  totals.find_max_by(each => each) else panic("there's at least one history")
 }
 
 // Takes the best total for each history at one position, and gives the same for the next.
 fn advance(totals: [Int], row: [Int], change_cost: Int) -> List<Int> {
+  claim is_advanced(totals, row, change_cost, result)
+
   after_change = highest(totals) - change_cost
   List.filled_by(row.size, history => row[history] + max(totals[history], after_change))
 }
 
-// `result[at][history]` is the best total for the values from `at` on, if that one has this
-// history.
+// `result[at][history]` is the best total for the values from `at` on, if the first of them has
+// this history.
 fn totals_to_end(scores: [List<Int>], count: Int, change_cost: Int) -> List<List<Int>> {
+  require is_problem(scores, count, change_cost)
+  claim is_ahead(scores, count, change_cost, result)
+
   var ahead = List.filled(scores.size + 1, List.filled(count, 0))
-  for at, row in reverse scores { ahead[at] = advance(ahead[at + 1], row, change_cost) }
+  for at, row in reverse scores {
+    invariant ahead.size == scores.size + 1 and is_zeros(ahead[scores.size], count)
+    invariant every done in at..scores.size {
+      is_advanced(ahead[done + 1], scores[done], change_cost, ahead[done])
+    }
+
+    ahead[at] = advance(ahead[at + 1], row, change_cost)
+  }
+
   ahead
 }
 
+// `result[at][history]` is the best total for the values before `at`, if the last of them has this
+// history.
+fn totals_from_start(scores: [List<Int>], count: Int, change_cost: Int) -> List<List<Int>> {
+  require is_problem(scores, count, change_cost)
+  claim is_behind(scores, count, change_cost, result)
+
+  var behind: List<List<Int>> = [List.filled(count, 0)]
+  for at, row in scores {
+    invariant behind.size == at + 1 and is_zeros(behind[0], count)
+    invariant every done in 0..at {
+      is_advanced(behind[done], scores[done], change_cost, behind[done + 1])
+    }
+
+    behind.push(advance(behind[at], row, change_cost))
+  }
+
+  behind
+}
+
 // Keeps to one history for as long as that loses nothing.
-fn best_assignment(ahead: [List<Int>], change_cost: Int) -> List<Int> {
+fn best_assignment(
+  scores: [List<Int>],
+  count: Int,
+  change_cost: Int,
+  ahead: [List<Int>],
+) -> List<Int> {
+  proved require is_problem(scores, count, change_cost)
+    and is_ahead(scores, count, change_cost, ahead)
+  claim is_assignment(result, scores.size, count)
+  claim total(scores, change_cost, result) == top(ahead[0])
+
   var best = List<Int>(), history = leader(ahead[0])
-  for at in 0..ahead.size - 1 {
+  for at in 0..scores.size {
+    invariant is_assignment(best, at, count) and 0 <= history < count
+    invariant if at > 0 { best[at - 1] == history } else { ahead[0][history] == top(ahead[0]) }
+    invariant total(scores, change_cost, best)
+        + max(ahead[at][history], top(ahead[at]) - change_cost)
+      == top(ahead[0])
+
     if ahead[at][history] < highest(ahead[at]) - change_cost { history = leader(ahead[at]) }
     best.push(history)
   }
@@ -40,37 +105,71 @@ fn best_assignment(ahead: [List<Int>], change_cost: Int) -> List<Int> {
   best
 }
 
-// At each position, the histories through which some assignment totals at least `needed`.
-fn histories_reaching(
-  scores: [List<Int>],
-  ahead: [List<Int>],
-  change_cost: Int,
-  needed: Int,
-) -> List<List<Int>> {
-  var plausible = List<List<Int>>(), behind = List.filled(ahead[0].size, 0)
-  for at, row in scores {
-    behind = advance(behind, row, change_cost)
-    var reaching = List<Int>()
-    for history, score in row {
-      // Both totals count this position's score.
-      if behind[history] + ahead[at][history] - score >= needed { reaching.push(history) }
-    }
-
-    plausible.push(reaching)
+// The histories through which some assignment totals at least `needed`, at one position.
+fn histories_reaching(needed: Int, behind: [Int], row: [Int], ahead: [Int]) -> List<Int> {
+  claim every history in 0..row.size {
+    result.has(history) == (behind[history] + ahead[history] - row[history] >= needed)
   }
 
-  plausible
+  var reaching = List<Int>()
+  for history, score in row {
+    // Both totals count this position's score.
+    if behind[history] + ahead[history] - score >= needed { reaching.push(history) }
+  }
+
+  reaching
+}
+
+pub fn is_problem(scores: [List<Int>], count: Int, change_cost: Int) -> Bool {
+  count > 0 and change_cost >= 0 and scores.all(row => row.size == count)
 }
 
 // `count` is the number of histories. An assignment comes close if it's within `margin` of the
 // best.
 pub fn search(scores: [List<Int>], count: Int, change_cost: Int, margin: Int) -> Search {
-  require count > 0 and change_cost >= 0 and margin >= 0
-  require every row in scores { row.size == count }
+  require is_problem(scores, count, change_cost)
+  claim is_assignment(result.best, scores.size, count) and result.plausible.size == scores.size
+
+  // Nothing beats the best.
+  claim every other: List<Int> {
+    if is_assignment(other, scores.size, count) {
+      total(scores, change_cost, other) <= total(scores, change_cost, result.best)
+    }
+  }
+
+  // Whatever ties with it or comes close has its history among the plausible, at every position.
+  claim every other: List<Int> {
+    if is_assignment(other, scores.size, count)
+        and total(scores, change_cost, other) >= total(scores, change_cost, result.best) - margin {
+      every at in 0..scores.size { result.plausible[at].has(other[at]) }
+    }
+  }
 
   ahead = totals_to_end(scores, count, change_cost)
-  Search {
-    best: best_assignment(ahead, change_cost),
-    plausible: histories_reaching(scores, ahead, change_cost, highest(ahead[0]) - margin),
+  behind = totals_from_start(scores, count, change_cost)
+  best = best_assignment(scores, count, change_cost, ahead)
+  needed = highest(ahead[0]) - margin
+  var plausible = List<List<Int>>()
+  for at, row in scores {
+    invariant plausible.size == at
+    invariant every done in 0..at {
+      every history in 0..count {
+        if through(scores, behind, ahead, done, history) >= needed { plausible[done].has(history) }
+      }
+    }
+
+    plausible.push(histories_reaching(needed, behind[at + 1], row, ahead[at]))
   }
+
+  prove every other: List<Int> {
+    if is_assignment(other, scores.size, count) {
+      total(scores, change_cost, other) <= top(ahead[0]) and every at in 0..scores.size {
+        total(scores, change_cost, other) <= through(scores, behind, ahead, at, other[at])
+      }
+    }
+  } by {
+    tables_bound_every_total(scores, count, change_cost, behind, ahead, other)
+  }
+
+  Search { best, plausible }
 }

@@ -1,0 +1,107 @@
+part of search
+
+spec fn top(totals: [Int]) -> Int {
+  claim every each in totals { each <= result }
+  claim totals.size == 0 or any each in totals { each == result }
+
+  last = totals.last() else return 0
+  if totals.size == 1 { last } else { max(top(totals[..totals.size - 1]), last) }
+}
+
+spec fn is_zeros(totals: [Int], count: Int) -> Bool {
+  totals.size == count and every each in totals { each == 0 }
+}
+
+spec fn is_advanced(totals: [Int], row: [Int], change_cost: Int, next: [Int]) -> Bool {
+  next.size == row.size and totals.size >= row.size and every history in 0..row.size {
+    next[history] == row[history] + max(totals[history], top(totals) - change_cost)
+  }
+}
+
+spec fn is_ahead(scores: [List<Int>], count: Int, change_cost: Int, ahead: [List<Int>]) -> Bool {
+  ahead.size == scores.size + 1
+    and is_zeros(ahead[scores.size], count)
+    and every at in 0..scores.size {
+      is_advanced(ahead[at + 1], scores[at], change_cost, ahead[at])
+    }
+}
+
+spec fn is_behind(scores: [List<Int>], count: Int, change_cost: Int, behind: [List<Int>]) -> Bool {
+  behind.size == scores.size + 1 and is_zeros(behind[0], count) and every at in 0..scores.size {
+    is_advanced(behind[at], scores[at], change_cost, behind[at + 1])
+  }
+}
+
+spec fn cell(rows: [List<Int>], at: Int, history: Int) -> Int {
+  if 0 <= at < rows.size and 0 <= history < rows[at].size { rows[at][history] } else { 0 }
+}
+
+// The most that an assignment can total if it has this history at this position.
+spec fn through(
+  scores: [List<Int>],
+  behind: [List<Int>],
+  ahead: [List<Int>],
+  at: Int,
+  history: Int,
+) -> Int {
+  cell(behind, at + 1, history) + cell(ahead, at, history) - cell(scores, at, history)
+}
+
+proof fn behind_bounds_the_start(
+  scores: [List<Int>],
+  count: Int,
+  change_cost: Int,
+  behind: [List<Int>],
+  choices: [Int],
+  at: Int,
+) {
+  require is_problem(scores, count, change_cost), is_behind(scores, count, change_cost, behind)
+  require is_assignment(choices, scores.size, count), 0 <= at < scores.size
+  claim total(scores, change_cost, choices[..at + 1]) <= cell(behind, at + 1, choices[at])
+
+  if at > 0 {
+    behind_bounds_the_start(scores, count, change_cost, behind, choices, at - 1)
+  }
+}
+
+proof fn ahead_bounds_the_rest(
+  scores: [List<Int>],
+  count: Int,
+  change_cost: Int,
+  ahead: [List<Int>],
+  choices: [Int],
+  at: Int,
+) {
+  require is_problem(scores, count, change_cost), is_ahead(scores, count, change_cost, ahead)
+  require is_assignment(choices, scores.size, count), 0 <= at < scores.size
+  claim total(scores, change_cost, choices) - total(scores, change_cost, choices[..at + 1])
+    <= cell(ahead, at, choices[at]) - cell(scores, at, choices[at])
+  decreases scores.size - at
+
+  if at + 1 < scores.size {
+    ahead_bounds_the_rest(scores, count, change_cost, ahead, choices, at + 1)
+  }
+}
+
+proof fn tables_bound_every_total(
+  scores: [List<Int>],
+  count: Int,
+  change_cost: Int,
+  behind: [List<Int>],
+  ahead: [List<Int>],
+  choices: [Int],
+) {
+  require is_problem(scores, count, change_cost), is_assignment(choices, scores.size, count)
+  require is_behind(scores, count, change_cost, behind), is_ahead(scores, count, change_cost, ahead)
+  claim total(scores, change_cost, choices) <= top(ahead[0])
+  claim every at in 0..scores.size {
+    total(scores, change_cost, choices) <= through(scores, behind, ahead, at, choices[at])
+  } by {
+    behind_bounds_the_start(scores, count, change_cost, behind, choices, at)
+    ahead_bounds_the_rest(scores, count, change_cost, ahead, choices, at)
+  }
+
+  if scores.size > 0 {
+    ahead_bounds_the_rest(scores, count, change_cost, ahead, choices, 0)
+  }
+}
