@@ -117,9 +117,7 @@ pub fn investigate(entries: [Entry], candidates: Candidates, caution: Caution) -
 
   var explained = List<Explained>(), period = 0
   for at, Scored { entry, value } in scored {
-    invariant explained.size == at
     invariant every done in 0..at { explained[done].entry == scored[done].entry }
-    invariant every each in explained { is_rightly_explained(each, candidates) }
 
     if at == divided[period].end { period += 1 }
     ticks = candidates.scale.ticks(value)

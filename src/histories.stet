@@ -66,6 +66,7 @@ fn coldest_reaching(steps: [Step], target: Int) -> Int {
 
   var coldest = target
   for at, step in reverse steps {
+    // `coldest` is already the answer for the steps that have been undone.
     invariant after_steps(steps[at..], coldest - 1) < target <= after_steps(steps[at..], coldest)
 
     before = step.coldest_reaching(coldest)
@@ -117,15 +118,12 @@ pub fn History.origin_of(self, value: Int) -> Origin? {
     (archived(self, temperature) == value) == (first <= chosen_mark(@observed, temperature) < next)
   } by {
     only_later_marks_reach(self, value, first, chosen_mark(@observed, temperature))
-    only_later_marks_reach(self, value + 1, next, chosen_mark(@observed, temperature))
   }
 
   prove every number: Int {
     (archived(self, position(@observed, number)) == value) == (first <= number < next)
   } by {
     rounding_keeps_marks(@observed, number)
-    only_later_marks_reach(self, value, first, number)
-    only_later_marks_reach(self, value + 1, next, number)
   }
 
   if first >= next { return none }

@@ -47,14 +47,7 @@ fn totals_to_end(scores: [List<Int>], count: Int, change_cost: Int) -> List<List
   claim is_ahead(scores, count, change_cost, result)
 
   var ahead = List.filled(scores.size + 1, List.filled(count, 0))
-  for at, row in reverse scores {
-    invariant ahead.size == scores.size + 1 and is_zeros(ahead[scores.size], count)
-    invariant every done in at..scores.size {
-      is_advanced(ahead[done + 1], scores[done], change_cost, ahead[done])
-    }
-
-    ahead[at] = advance(ahead[at + 1], row, change_cost)
-  }
+  for at, row in reverse scores { ahead[at] = advance(ahead[at + 1], row, change_cost) }
 
   ahead
 }
@@ -66,14 +59,7 @@ fn totals_from_start(scores: [List<Int>], count: Int, change_cost: Int) -> List<
   claim is_behind(scores, count, change_cost, result)
 
   var behind: List<List<Int>> = [List.filled(count, 0)]
-  for at, row in scores {
-    invariant behind.size == at + 1 and is_zeros(behind[0], count)
-    invariant every done in 0..at {
-      is_advanced(behind[done], scores[done], change_cost, behind[done + 1])
-    }
-
-    behind.push(advance(behind[at], row, change_cost))
-  }
+  for at, row in scores { behind.push(advance(behind[at], row, change_cost)) }
 
   behind
 }
@@ -92,7 +78,6 @@ fn best_assignment(
 
   var best = List<Int>(), history = leader(ahead[0])
   for at in 0..scores.size {
-    invariant is_assignment(best, at, count) and 0 <= history < count
     invariant if at > 0 { best[at - 1] == history } else { ahead[0][history] == top(ahead[0]) }
     invariant total(scores, change_cost, best)
         + max(ahead[at][history], top(ahead[at]) - change_cost)
@@ -151,13 +136,6 @@ pub fn search(scores: [List<Int>], count: Int, change_cost: Int, margin: Int) ->
   needed = highest(ahead[0]) - margin
   var plausible = List<List<Int>>()
   for at, row in scores {
-    invariant plausible.size == at
-    invariant every done in 0..at {
-      every history in 0..count {
-        if through(scores, behind, ahead, done, history) >= needed { plausible[done].has(history) }
-      }
-    }
-
     plausible.push(histories_reaching(needed, behind[at + 1], row, ahead[at]))
   }
 

@@ -4,7 +4,6 @@ proof fn steps_keep_order(steps: [Step], colder: Int, warmer: Int) {
   claim if colder <= warmer { after_steps(steps, colder) <= after_steps(steps, warmer) }
 
   first = steps.first() else return
-  rounding_keeps_order(first, colder, warmer)
   steps_keep_order(steps[1..], rounded(first, colder), rounded(first, warmer))
 }
 
