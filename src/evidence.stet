@@ -53,16 +53,46 @@ fn fair_width(history: History, value: Int, origin: Origin) -> Int {
   width(same_value.span)
 }
 
+// Whether the history's pattern of wider and narrower values repeats within `spread` ticks.
+fn repeats_within(history: History, spread: Int) -> Bool {
+  var length = 1
+  for step in history.steps() {
+    cycle = if step.rounding is :half_even { 2 * step.pitch() } else { step.pitch() }
+    length = (length / length.gcd(cycle)).checked_mul(cycle) else return false
+  }
+
+  length <= spread
+}
+
+// 1F/1C gives one Celsius degree in five half the width of the rest. A tropical series may stay
+// clear of that degree because of its climate, which would pass for evidence. So unless the series
+// spans the whole pattern, each value gets the usual width, which is the coarsest step's.
+fn trusted_width(history: History, value: Int, origin: Origin, spread: Int) -> Int {
+  if repeats_within(history, spread) { return fair_width(history, value, origin) }
+
+  history.steps().map(step => step.pitch()).max() else panic("a history has a first step")
+}
+
+// The distance between the quartiles, which a few wild values can't stretch.
+pub fn spread_of(values: [Int]) -> Int {
+  if values.is_empty() { return 0 }
+
+  sorted = values.sorted()
+  quarter = sorted.size / 4
+  sorted[sorted.size - 1 - quarter] - sorted[quarter]
+}
+
 // Returns each history's score for a value in ticks, or none if no history can produce it.
 // A history that can't produce it has to call it a stray, such as a slip of the pen. It then scores
 // `stray_cost` below the weakest that can, so one slip doesn't rule out a history.
-pub fn scores(histories: [History], value: Int, stray_cost: Int) -> List<Int>? {
+// `spread` is that of the whole series.
+pub fn scores(histories: [History], value: Int, stray_cost: Int, spread: Int) -> List<Int>? {
   claim if result is none {
     every history in histories { not produces(history, value) }
   }
 
   fits = histories.map(history => {
-    history.origin_of(value).map(origin => score_of(fair_width(history, value, origin)))
+    history.origin_of(value).map(origin => score_of(trusted_width(history, value, origin, spread)))
   })
 
   weakest = try fits.filter_map(fit => fit).min()

@@ -2,10 +2,13 @@ import ./helpers { candidates_of }
 import ./notation { parse_history }
 import ./scales { Degrees, Scale }
 
+const temperate = Scale.celsius.ticks(15)
+
 // How many times likelier the first history makes a Celsius value than the second does.
-fn lead(first: Str, second: Str, value: Degrees) -> Text {
+fn lead(first: Str, second: Str, value: Degrees, spread: Int = temperate) -> Text {
   histories = [parse_history(first), parse_history(second)]
-  both = scores(histories, Scale.celsius.ticks(value), score_of(1000)) else panic("one fits")
+  both =
+    scores(histories, Scale.celsius.ticks(value), score_of(1000), spread) else panic("one fits")
   odds_of(both[0] - both[1]).to_fixed(3)
 }
 
@@ -18,16 +21,26 @@ test "a value that two Fahrenheit tenths lead to is likelier than one that just 
 }
 
 test "a value that no history produces has no scores" {
-  expect scores(candidates_of("1F/0.1C 1C").histories, Scale.celsius.ticks(12.3), 0) is none
+  expect scores(candidates_of("1F/0.1C 1C").histories, Scale.celsius.ticks(12.3), 0, temperate)
+    is none
 }
 
 test "roundings that leave the same digits score exactly the same, even at zero" {
   histories =
     candidates_of("1C 1C:truncate 1C:floor 1C:half-even 0.5C/1C 0.1C/1C:truncate").histories
-  expect scores(histories, Scale.celsius.ticks(Degrees(each(-3..=3))), 1) is some(row)
+  expect scores(histories, Scale.celsius.ticks(Degrees(each(-3..=3))), 1, temperate) is some(row)
     and row.min() == row.max()
 }
 
 test "every value that a history produces has a score" (history: History, temperature: i32) {
-  expect scores([history], history.archive(Int(temperature)), 0) is not none
+  expect scores([history], history.archive(Int(temperature)), 0, each(0, Int.max_value()))
+    is not none
 }
+
+test "uneven widths count only if the series spans their pattern" {
+  expect lead("1F/1C", "1C", 27, spread: Scale.celsius.ticks(5)) == "1.111"
+  expect lead("1F/1C", "1C", 27, spread: Scale.celsius.ticks(4.9)) == "1.000"
+  expect lead("1F/0.1C", "0.1C", 27.2, spread: 0) == "5.556"
+}
+
+expect spread_of([900, 3, 1, 2, -900]) == 2 and spread_of([7]) == 0 and spread_of([]) == 0

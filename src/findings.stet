@@ -5,7 +5,7 @@ import ./evidence { Odds, score_of }
 import ./histories { produces }
 import ./periods { Period }
 import ./proposals { Offer, is_honest }
-import ./scales { Temperature, absolute_zero }
+import ./scales { Scale, Temperature, absolute_zero }
 import ./search
 import ./series { Entry, Flaw }
 
@@ -57,6 +57,17 @@ spec fn is_rightly_unfit(unfit: Unfit, candidates: Candidates) -> Bool {
   }
 }
 
+fn spread_of(entries: [Entry], scale: Scale) -> Int {
+  var temperatures = List<Int>()
+  for entry in entries {
+    if entry.content is :number(value) and scale.ticks(value) >= absolute_zero {
+      temperatures.push(scale.ticks(value))
+    }
+  }
+
+  evidence.spread_of(temperatures)
+}
+
 // Scores the values that some history can produce, and sets the other entries aside.
 fn sift(entries: [Entry], candidates: Candidates, stray_cost: Int) -> Sifted {
   claim every each in result.scored { each.entry.content == :number(each.value) }
@@ -69,6 +80,7 @@ fn sift(entries: [Entry], candidates: Candidates, stray_cost: Int) -> Sifted {
       or result.missing.has(entry)
   }
 
+  spread = spread_of(entries, candidates.scale)
   var sifted = Sifted {}
   for entry in entries {
     match entry.content {
@@ -78,7 +90,7 @@ fn sift(entries: [Entry], candidates: Candidates, stray_cost: Int) -> Sifted {
         ticks = candidates.scale.ticks(value)
         if ticks < absolute_zero {
           sifted.unfit.push(Unfit { entry, flaw: :below_absolute_zero })
-        } else if evidence.scores(candidates.histories, ticks, stray_cost) is some(row) {
+        } else if evidence.scores(candidates.histories, ticks, stray_cost, spread) is some(row) {
           sifted.scored.push(Scored { entry, value })
           sifted.scores.push(row)
         } else {

@@ -64,6 +64,13 @@ test "histories that leave the same digits tie, in a climate that crosses zero" 
   expect findings.periods[0].fits.all(fit => fit.shortfall == 0)
 }
 
+test "a narrow climate isn't mistaken for a history's pattern" {
+  var rng = random.new(1), text = ""
+  for _ in 0..4000 { text.add("{(27.0 + 0.85 * rng.normal()).round()}\n") }
+
+  expect named(findings_of(text, "0.5C 1C 1F/1C"), "0.5C 1C 1F/1C") == ["1C 1F/1C"]
+}
+
 test "one value is too few to choose a history" {
   expect named(findings_of("10.0", six), six) == ["0.1C 0.1F/0.1C 0.5C 0.5R/0.1C 1C 1F/0.1C"]
 }

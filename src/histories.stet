@@ -44,6 +44,8 @@ pub spec fn holds(span: Span, temperature: Int) -> Bool { span.low <= temperatur
 // The scale that the history leaves its values in.
 pub fn History.archive_scale(self) -> Scale { @last_step().scale }
 
+pub fn History.steps(self) -> List<Step> { [@observed] + @later }
+
 pub fn History.last_step(self) -> Step { @later.last() else @observed }
 
 // Sends a temperature through the history.

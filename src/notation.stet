@@ -40,9 +40,7 @@ fn step_text(step: Step) -> Text {
 }
 
 pub fn history_text(history: History) -> Text {
-  var text = step_text(history.observed)
-  for step in history.later { text.add("/{step_text(step)}") }
-  text
+  history.steps().map(step => step_text(step)).join("/")
 }
 
 fn reading_text(step: Step, number: Int) -> Text {
