@@ -14,6 +14,26 @@
 2. The range that I'm given for a value holds every temperature that could have been archived as
    that value, under every history that's offered for it.
 3. If histories fit equally well, I'm told of them all, whatever order I gave them in.
-4. A value that fits no history is listed as I wrote it. No value is changed, moved or dropped.
+4. A value that fits no history is listed as I wrote it. No value is changed or dropped.
 5. Every value that fits a history is in exactly one period, and no other division of the series
    explains its digits better.
+
+## Other rules
+- Rows are taken in the file's order. Labels are never read as dates, so a gap in time counts for
+  nothing. Blank lines are skipped.
+- The file is UTF-8, separated by commas, semicolons, tabs or bars. With more than one column it
+  needs a header, and is refused if its first row looks like data. So is a row of the wrong length.
+- A comma inside a value is a decimal comma. A blank, NA and NaN are missing values.
+- A value below absolute zero fits no history, so an undeclared -9999 is listed and not explained.
+  So is one beyond a million degrees or with a nonzero digit past six decimal places.
+- A step's size is at most 1000, with up to six decimal places.
+- Missing and unfit values are in no period, and speak for no history. A period gets a warning if
+  over a tenth of the values in its stretch are unfit.
+- Candidates are sorted by their spelling, and repeats count once.
+- A value is offered every history that a close division gives it. If one of those can't produce it,
+  it's offered every candidate that can.
+- "53.9F to 54.1F" means those two readings and every mark of the first step between them.
+- The final digit is the one in the finest decimal place that any candidate ends with.
+- How often a value appears, as against whether it can, counts only if the middle half of the series
+  spans the history's repeating pattern, which is 5 °C for 1F/1C. A surplus or lack of zeros never
+  counts, so 1C and 1C:truncate tie.
