@@ -31,7 +31,7 @@ standard input. For a wider file, add `--column NAME`. Declare a marker such as 
       Also possible for some values: 0.1C (1), 0.1F/0.1C (1)
       Final digit  0  1  2  3  4  5  6  7   8  9
       Times seen   4  8  7  3  2  0  9  8  11  5
-      Never seen: 5
+      Never seen: 5 (leaving out 1 value with more decimal places)
     ...
     Strays, which fit some history but none of their period's:
       1871-03-12 (line 72)  4.3
@@ -83,8 +83,8 @@ Proved, in exact whole-number arithmetic, for every run that finishes:
 - A value's range holds every temperature that an offered history would archive as that value, and
   its outer range does so for every candidate. Temperatures are counted in steps of 1/144,000,000 °C.
   Rounding a range to thousandths only widens it.
-- A value is said to come from no history only if no candidate can produce it. Each row that was
-  read ends up as explained, unfit or missing, unchanged.
+- A number is marked "no history produces it" only if no candidate can. Each row that was read ends
+  up as explained, unfit or missing, unchanged.
 - Given the scores, no division of the series beats the one that's found, and the search keeps the
   histories of every division that ties or comes close. Given a period's totals, every history
   that ties or comes close is kept.
@@ -93,4 +93,4 @@ Only tested: reading the files, printing the results, the scores themselves, and
 them and the search, which include cutting its answer into periods, the leeway of each change, and
 marking strays. The tests use made-up stations with known histories, and send the printed readings
 back through a separate implementation in exact fractions. No real archive has been tried. A century
-of hourly values against eight histories takes about two seconds and 400 MB.
+of hourly values against eight histories takes about two seconds and 500 MB.
