@@ -23,6 +23,9 @@
   nothing. Blank lines are skipped.
 - The file is UTF-8, separated by commas, semicolons, tabs or bars. With more than one column it
   needs a header, and is refused if its first row looks like data. So is a row of the wrong length.
+- Unless `--column` names it, the values' heading has to look like a name: no missing marker, not
+  begun by a number, and with more letters than digits. In a plain list it can't have a digit at
+  all, and any other first line is a value.
 - A comma inside a value is a decimal comma. A blank, NA and NaN are missing values.
 - A value below absolute zero fits no history, so an undeclared -9999 is listed and not explained.
   So is one beyond a million degrees or with a nonzero digit past six decimal places.

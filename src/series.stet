@@ -1,6 +1,7 @@
 // Reads a series from CSV. Every row becomes an entry, which keeps its value as it was written.
 
 import csv
+import unicode
 import ./scales { Degrees, Temperature }
 
 pub data Entry {
@@ -36,7 +37,7 @@ pub type Problem =
 Problem is Shown {
   fn text(self) -> LogLine {
     match self {
-      :no_header => "the first line has to name the columns, if there's more than one"
+      :no_header => "the first line has to name the columns. If it does, give --column"
       :which_column => "there are more than two columns, so name the values' with --column"
       :unknown_column(name) => "no column is called {name}"
       :repeated_column(name) => "more than one column is called {name}"
@@ -69,10 +70,20 @@ fn Layout.content_of(self, cell: Str) -> Content {
   :flawed(if is_numeral { :too_many_digits } else { :not_a_number })
 }
 
-// A first row that looks like data is never taken for a header, which would lose its value.
+fn digits_in(cell: Str) -> Int { cell.bytes.count(byte => byte.is_digit()) }
+
+fn letters_in(cell: Str) -> Int { cell.char_list().count(char => unicode.is_letter(char)) }
+
+// A first row that looks like data is never taken for a header, which would lose its value. A
+// damaged value such as l2.2 or ? looks like no number, so a header has to look like a name.
 fn Layout.is_header(self, row: [Text]) -> Bool {
-  @column is not none
-    or not (row.any(cell => begins_as_number(cell)) or @means_missing(row[row.size - 1]))
+  if @column is not none { return true }
+
+  name = row[row.size - 1]
+  if @means_missing(name) or row.any(cell => begins_as_number(cell)) { return false }
+
+  // A table has to have a header, so it gets the benefit of the doubt for a name such as t2m.
+  letters_in(name) > digits_in(name) and (row.size > 1 or digits_in(name) == 0)
 }
 
 fn begins_as_number(cell: Str) -> Bool {

@@ -15,6 +15,29 @@ test "a single column needs no header, and never loses its first value" {
   expect contents(each("", "temp\n")).is_empty()
 }
 
+fn damaged_value() -> Text {
+  each("l2.2", "[12.2]", "?", "\u{2013}1.1", "ca. 12.2", "-", "\u{2014}", "\u{ff11}\u{ff12}")
+}
+
+test "a damaged value at the top of a list is kept, as it is on any other line" {
+  value = damaged_value()
+  expect parse("{value}\n12.2\n{value}\n", Layout {}) == [
+    Entry { line: 1, label: "", archived: value, content: :flawed(:not_a_number) },
+    Entry { line: 2, label: "", archived: "12.2", content: :number(12.2) },
+    Entry { line: 3, label: "", archived: value, content: :flawed(:not_a_number) },
+  ]
+}
+
+test "a table that begins with a damaged value is refused" {
+  expect contents("Jan,{damaged_value()}\nFeb,12.2\n") fails Problem.no_header
+}
+
+test "a name may have digits in a table, but in a list only if --column gives it" {
+  expect contents("day,{each("t2m", "Temp (0.1C)", "\u{6e29}\u{5ea6}")}\n1,2\n") == [:number(2)]
+  expect contents("t2m\n2\n") == [:flawed(:not_a_number), :number(2)]
+  expect contents(each("T1\n2\n", "day,T1\n1,2\n"), Layout { column: "T1" }) == [:number(2)]
+}
+
 test "columns are chosen by name" {
   layout = Layout { column: "min", labels: ["year", "month"] }
   expect parse("year\tmonth\tmin\tmax\n1850\t1\t-3\t4\n", layout)
