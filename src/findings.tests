@@ -25,7 +25,7 @@ fn station(eras: [(Str, Int)], seed: Int) -> Station {
 }
 
 fn findings_of(text: Str, given: Str) -> Findings {
-  investigate(series.parse(text, series.Layout {}), candidates_of(given), usual)
+  investigate(series.parse(text, series.Layout {}).entries, candidates_of(given), usual)
 }
 
 // Each period's histories, in the candidates' order.

@@ -85,14 +85,18 @@ fn investigate(file: cli.FileOrDash, inquiry: Inquiry, candidates: Candidates) -
   bytes = io.reader_or_stdin(file.path()).read_all() catch e { fail Failure.read_failed("{e}") }
   text = bytes.utf8() else fail Failure.bad_input("{file}: the text isn't UTF-8")
   layout = series.Layout { column: inquiry.column, labels: inquiry.label, missing: inquiry.missing }
-  entries = series.parse(text, layout) catch e { fail Failure.bad_input("{file}: {e}") }
+  parsed = series.parse(text, layout) catch e { fail Failure.bad_input("{file}: {e}") }
+  if parsed.doubtful_header is some(row) {
+    Log.line("detective: line {row.line} was taken for a header, and not a value: {row.archived}")
+  }
+
   caution = Caution {
     change_odds: inquiry.change_odds,
     stray_odds: inquiry.stray_odds,
     close_odds: inquiry.close_odds,
   }
 
-  findings.investigate(entries, candidates, caution)
+  findings.investigate(parsed.entries, candidates, caution)
 }
 
 fn print(write: fn(fn([u8]) fails io.Error) fails io.Error) {

@@ -90,12 +90,25 @@ test "the options choose the columns and the missing values" with scenarios {
   })
 }
 
+test "a header that may be a value is never skipped without a word" with scenarios {
+  (input, name) = each(("illegible\n12.2\n", "illegible"), ("Jan,lO.2\nFeb,12.2\n", "lO.2"))
+  command = "{each("periods", "readings")} - -H 1F/0.1C"
+  with_tool(() => {
+    guessed = run_command(command, input: input)
+    expect guessed.stderr == "detective: line 1 was taken for a header, and not a value: {name}\n"
+    expect run_command("{command} --column {name}", input: input)
+      == CommandResult { stdout: guessed.stdout }
+  })
+}
+
 test "an unusable series is refused" with scenarios {
   with_tool(() => {
     write_file("wide", "a,b,c\n")
     write_file("latin", [0xb0])
     expect run_command("readings wide -H 1C")
       == refusal("wide: there are more than two columns, so name the values' with --column")
+    expect run_command("readings - -H 1C", input: "Jan,l2.2\nFeb,12.2\n")
+      == refusal("-: the first line has to name the columns. If it does, give --column")
     expect run_command("readings latin -H 1C") == refusal("latin: the text isn't UTF-8")
     expect run_command("readings - -H 1C", input: "t\n\"1\n").exit_code == 1
     expect run_command("readings absent -H 1C").exit_code == 2

@@ -4,7 +4,7 @@ import ./series
 fn report_on(values: Str, histories: Str) -> Text {
   given = candidates_of(histories)
   caution = findings.Caution { change_odds: 10_000, stray_odds: 1000, close_odds: 100 }
-  text(findings.investigate(series.parse(values, series.Layout {}), given, caution), given)
+  text(findings.investigate(series.parse(values, series.Layout {}).entries, given, caution), given)
 }
 
 test "ties and near ties are named as such" {

@@ -11,6 +11,11 @@ pub data Entry {
   content: Content,
 }
 
+pub data Series {
+  entries: List<Entry> = [],
+  doubtful_header: Entry? = none,  // a first row that was taken for a header, but may be a value
+}
+
 pub type Content = missing | number(Temperature) | flawed(Flaw)
 
 // Why a value fits no history.
@@ -86,6 +91,11 @@ fn Layout.is_header(self, row: [Text]) -> Bool {
   letters_in(name) > digits_in(name) and (row.size > 1 or digits_in(name) == 0)
 }
 
+// Nothing tells a list's heading from a value such as "illegible", or t2m from a misread lO.2.
+fn Layout.is_doubtful_header(self, row: [Text]) -> Bool {
+  @column is none and (row.size == 1 or digits_in(row[row.size - 1]) > 0)
+}
+
 fn begins_as_number(cell: Str) -> Bool {
   plain_spelling(cell).trim_chars(ascii_set("+-.")).get(0) is some(byte) and byte.is_digit()
 }
@@ -117,16 +127,21 @@ fn Layout.entry(self, columns: Columns, row: [Text], line: Int) -> Entry {
   Entry { line, label, archived: row[columns.value], content: @content_of(row[columns.value]) }
 }
 
-pub fn parse(text: Str, layout: Layout) -> List<Entry> {
-  var reader = csv.reader(text, csv.guess_separator(text)), entries = List<Entry>()
-  if not reader.next() { return entries }
+pub fn parse(text: Str, layout: Layout) -> Series {
+  var reader = csv.reader(text, csv.guess_separator(text)), series = Series {}
+  if not reader.next() { return series }
 
   columns = layout.columns(reader.row)
+  first = layout.entry(columns, reader.row, reader.line)
   if not layout.is_header(reader.row) {
-    entries.push(layout.entry(columns, reader.row, reader.line))
+    series.entries.push(first)
+  } else if layout.is_doubtful_header(reader.row) {
+    series.doubtful_header = first
   }
 
-  while reader.next() { entries.push(layout.entry(columns, reader.row, reader.line)) }
+  while reader.next() {
+    series.entries.push(layout.entry(columns, reader.row, reader.line))
+  }
 
-  entries
+  series
 }

@@ -1,9 +1,9 @@
 fn contents(text: Str, layout: Layout = Layout {}) -> List<Content> {
-  parse(text, layout).map(entry => entry.content)
+  parse(text, layout).entries.map(entry => entry.content)
 }
 
 test "with two columns, the first is the label, and the value is kept as it's written" {
-  expect parse("date,temp\r\n\r\n1850-01-01, 12.20\r\n", Layout {})
+  expect parse("date,temp\r\n\r\n1850-01-01, 12.20\r\n", Layout {}).entries
     == [Entry { line: 3, label: "1850-01-01", archived: " 12.20", content: :number(12.2) }]
 }
 
@@ -21,7 +21,7 @@ fn damaged_value() -> Text {
 
 test "a damaged value at the top of a list is kept, as it is on any other line" {
   value = damaged_value()
-  expect parse("{value}\n12.2\n{value}\n", Layout {}) == [
+  expect parse("{value}\n12.2\n{value}\n", Layout {}).entries == [
     Entry { line: 1, label: "", archived: value, content: :flawed(:not_a_number) },
     Entry { line: 2, label: "", archived: "12.2", content: :number(12.2) },
     Entry { line: 3, label: "", archived: value, content: :flawed(:not_a_number) },
@@ -40,7 +40,7 @@ test "a name may have digits in a table, but in a list only if --column gives it
 
 test "columns are chosen by name" {
   layout = Layout { column: "min", labels: ["year", "month"] }
-  expect parse("year\tmonth\tmin\tmax\n1850\t1\t-3\t4\n", layout)
+  expect parse("year\tmonth\tmin\tmax\n1850\t1\t-3\t4\n", layout).entries
     == [Entry { line: 2, label: "1850 1", archived: "-3", content: :number(-3) }]
 }
 
