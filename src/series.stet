@@ -64,6 +64,10 @@ fn Layout.means_missing(self, cell: Str) -> Bool {
 }
 
 fn Layout.content_of(self, cell: Str) -> Content {
+  // A number is read exactly, and only a blank or a marker counts as missing.
+  claim if result is :number(value) { Degrees.read(plain_spelling(cell)) == value }
+  claim (result is :missing) == @means_missing(cell)
+
   if @means_missing(cell) { return :missing }
 
   text = plain_spelling(cell)
@@ -127,7 +131,54 @@ fn Layout.entry(self, columns: Columns, row: [Text], line: Int) -> Entry {
   Entry { line, label, archived: row[columns.value], content: @content_of(row[columns.value]) }
 }
 
+// A file's rows, as the csv package defines them. A cell is its bytes.
+spec fn rows_of(text: Str) -> List<List<List<u8>>> {
+  csv.table_of(csv.without_bom(text, true), csv.guess_separator(text))
+}
+
+spec fn is_value_column(column: Int, first_row: [List<u8>], layout: Layout) -> Bool {
+  0 <= column < first_row.size
+    and if layout.column is some(name) {
+      first_row[column].trim() == name.bytes
+    } else {
+      column == first_row.size - 1
+    }
+}
+
+// There's an entry for each row, in order, which has that row's cell in this column.
+spec fn are_copied(entries: [Entry], rows: [List<List<u8>>], column: Int) -> Bool {
+  entries.size == rows.size and every at, entry in entries {
+    0 <= column < rows[at].size and entry.archived.bytes == rows[at][column]
+  }
+}
+
 pub fn parse(text: Str, layout: Layout) -> Series {
+  spec rows = rows_of(text)
+
+  // Every row becomes an entry with its value untouched, except that the first may be a header.
+  claim if succeeds { rows.size - 1 <= result.entries.size <= rows.size }
+  claim if succeeds and rows.size > 0 {
+    any column in 0..rows[0].size {
+      is_value_column(column, rows[0], layout)
+        and are_copied(result.entries, rows[rows.size - result.entries.size..], column)
+    }
+  }
+
+  claim if succeeds {
+    every entry in result.entries { entry.content == layout.content_of(entry.archived) }
+  }
+
+  // Unless the user named the column, a list's first line is a value if it has a digit. And no
+  // header goes unreported if it's a list's, or has a digit.
+  claim if succeeds and result.entries.size < rows.size and layout.column is none {
+    heading = rows[0][rows[0].size - 1]
+    has_digit = heading.any(byte => byte.is_digit())
+    not (rows[0].size == 1 and has_digit)
+      and if rows[0].size == 1 or has_digit {
+        result.doubtful_header is some(row) and row.archived.bytes == heading
+      }
+  }
+
   var reader = csv.reader(text, csv.guess_separator(text)), series = Series {}
   if not reader.next() { return series }
 
@@ -139,7 +190,18 @@ pub fn parse(text: Str, layout: Layout) -> Series {
     series.doubtful_header = first
   }
 
+  spec skipped = 1 - series.entries.size
   while reader.next() {
+    invariant not reader.is_exact() and reader.separator_byte() == csv.guess_separator(text)
+    invariant 1 <= skipped + series.entries.size <= rows.size
+    invariant rows[skipped + series.entries.size..]
+      == csv.table_of(reader.remaining(), reader.separator_byte())
+    invariant are_copied(
+      series.entries,
+      rows[skipped..skipped + series.entries.size],
+      columns.value,
+    )
+
     series.entries.push(layout.entry(columns, reader.row, reader.line))
   }
 
