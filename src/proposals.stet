@@ -34,13 +34,27 @@ pub spec fn covers(span: Span, history: History, value: Int) -> Bool {
   }
 }
 
+// One of the offered histories would archive this temperature as the value.
+spec fn accounts_for(offer: Offer, histories: [History], temperature: Int, value: Int) -> Bool {
+  any proposal in offer.proposals {
+    0 <= proposal.history < histories.size
+      and archived(histories[proposal.history], temperature) == value
+  }
+}
+
+// The readings are exact. Each range covers its histories, and is the narrowest that does, since
+// both of its ends could have been archived as the value.
 pub spec fn is_honest(offer: Offer, histories: [History], value: Int) -> Bool {
   offer.proposals.size > 0
     and every proposal in offer.proposals {
       is_exact(proposal, histories, value)
         and covers(offer.range, histories[proposal.history], value)
     }
+    and accounts_for(offer, histories, offer.range.low, value)
+    and accounts_for(offer, histories, offer.range.high, value)
     and every history in histories { covers(offer.outer_range, history, value) }
+    and any history in histories { archived(history, offer.outer_range.low) == value }
+    and any history in histories { archived(history, offer.outer_range.high) == value }
 }
 
 // A proposal for each history that can produce the value.
@@ -48,6 +62,8 @@ fn every_proposal(histories: [History], value: Int) -> List<Proposal> {
   claim every proposal in result {
     is_exact(proposal, histories, value)
       and covers(proposal.origin.span, histories[proposal.history], value)
+      and archived(histories[proposal.history], proposal.origin.span.low) == value
+      and archived(histories[proposal.history], proposal.origin.span.high) == value
   }
 
   claim every at, history in histories {
@@ -83,21 +99,28 @@ fn hull(proposals: [Proposal]) -> Span {
   span
 }
 
+pub spec fn may_be_stray(histories: [History], value: Int, plausible: [Int]) -> Bool {
+  any at in plausible {
+    not (0 <= at < histories.size and produces(histories[at], value))
+  }
+}
+
 // Takes a value that some history can produce, and the histories that are plausible at its place
 // in the series. If one of those would make it a stray, it could have come from anywhere, so every
 // history that can produce it is offered.
 pub fn offer(histories: [History], value: Int, plausible: [Int]) -> Offer {
   claim is_honest(result, histories, value)
 
-  // No plausible history that can produce the value is left out.
+  // Those histories are offered, and no others.
   claim every at, history in histories {
-    if plausible.has(at) and produces(history, value) {
-      any proposal in result.proposals { proposal.history == at }
-    }
+    result.includes(at)
+      == (produces(history, value)
+        and (plausible.has(at) or may_be_stray(histories, value, plausible)))
   }
 
   possible = every_proposal(histories, value)
-  may_be_stray = plausible.any(history => not possible.any(each => each.history == history))
-  proposals = possible.filter(each => may_be_stray or plausible.has(each.history))
+  offers_all = plausible.any(history => not possible.any(each => each.history == history))
+  prove offers_all == may_be_stray(histories, value, plausible)
+  proposals = possible.filter(each => offers_all or plausible.has(each.history))
   Offer { range: hull(proposals), outer_range: hull(possible), proposals }
 }
