@@ -24,6 +24,35 @@ pub spec fn total(scores: [List<Int>], change_cost: Int, choices: [Int]) -> Int 
   total(scores, change_cost, choices[..at]) + score - cost
 }
 
+// It's an assignment, and no other beats it by more than the margin.
+pub spec fn comes_close(
+  scores: [List<Int>],
+  count: Int,
+  change_cost: Int,
+  margin: Int,
+  choices: [Int],
+) -> Bool {
+  is_assignment(choices, scores.size, count) and every rival: List<Int> {
+    if is_assignment(rival, scores.size, count) {
+      total(scores, change_cost, rival) - total(scores, change_cost, choices) <= margin
+    }
+  }
+}
+
+// Some assignment that comes close has this history at this position.
+pub spec fn is_plausible(
+  scores: [List<Int>],
+  count: Int,
+  change_cost: Int,
+  margin: Int,
+  at: Int,
+  history: Int,
+) -> Bool {
+  any choices: List<Int> {
+    comes_close(scores, count, change_cost, margin, choices) and choices.get(at) == history
+  }
+}
+
 fn highest(totals: [Int]) -> Int { totals[leader(totals)] }
 
 fn leader(totals: [Int]) -> Int {
@@ -92,6 +121,7 @@ fn best_assignment(
 
 // The histories through which some assignment totals at least `needed`, at one position.
 fn histories_reaching(needed: Int, behind: [Int], row: [Int], ahead: [Int]) -> List<Int> {
+  claim every history in result { 0 <= history < row.size }
   claim every history in 0..row.size {
     result.has(history) == (behind[history] + ahead[history] - row[history] >= needed)
   }
@@ -130,6 +160,13 @@ pub fn search(scores: [List<Int>], count: Int, change_cost: Int, margin: Int) ->
     }
   }
 
+  // And nothing else is plausible.
+  claim every at in 0..scores.size {
+    every history in result.plausible[at] {
+      is_plausible(scores, count, change_cost, margin, at, history)
+    }
+  }
+
   ahead = totals_to_end(scores, count, change_cost)
   behind = totals_from_start(scores, count, change_cost)
   best = best_assignment(scores, count, change_cost, ahead)
@@ -147,6 +184,14 @@ pub fn search(scores: [List<Int>], count: Int, change_cost: Int, margin: Int) ->
     }
   } by {
     tables_bound_every_total(scores, count, change_cost, behind, ahead, other)
+  }
+
+  prove every at in 0..scores.size {
+    every history in plausible[at] {
+      is_plausible(scores, count, change_cost, margin, at, history)
+    }
+  } by {
+    bound_is_reached(scores, count, change_cost, margin, behind, ahead, at, history)
   }
 
   Search { best, plausible }

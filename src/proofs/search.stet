@@ -105,3 +105,111 @@ proof fn tables_bound_every_total(
     ahead_bounds_the_rest(scores, count, change_cost, ahead, choices, 0)
   }
 }
+
+// The history that's best next to this one, given the totals on that side.
+spec fn best_neighbor(totals: [Int], change_cost: Int, history: Int) -> Int {
+  claim if 0 <= history < totals.size { 0 <= result < totals.size }
+
+  if 0 <= history < totals.size and totals[history] >= top(totals) - change_cost { return history }
+
+  totals.find_where(each => each == top(totals)) else history
+}
+
+// The best start of an assignment that ends with this history at this position.
+spec fn best_start(behind: [List<Int>], change_cost: Int, at: Int, history: Int) -> [Int] {
+  decreases at
+
+  if not (0 < at < behind.size) { return [history] }
+
+  best_start(behind, change_cost, at - 1, best_neighbor(behind[at], change_cost, history))
+    + [history]
+}
+
+// The best assignment that begins with these choices.
+spec fn completed(ahead: [List<Int>], change_cost: Int, choices: [Int]) -> [Int] {
+  decreases ahead.size - choices.size
+
+  if not (0 < choices.size < ahead.size - 1) { return choices }
+
+  next = best_neighbor(ahead[choices.size], change_cost, choices[choices.size - 1])
+  completed(ahead, change_cost, choices + [next])
+}
+
+proof fn best_start_reaches_behind(
+  scores: [List<Int>],
+  count: Int,
+  change_cost: Int,
+  behind: [List<Int>],
+  at: Int,
+  history: Int,
+) {
+  require is_problem(scores, count, change_cost), is_behind(scores, count, change_cost, behind)
+  require 0 <= at < scores.size, 0 <= history < count
+
+  spec start = best_start(behind, change_cost, at, history)
+  claim is_assignment(start, at + 1, count) and start[at] == history
+  claim total(scores, change_cost, start) == cell(behind, at + 1, history)
+
+  decreases at
+
+  if at > 0 {
+    previous = best_neighbor(behind[at], change_cost, history)
+    best_start_reaches_behind(scores, count, change_cost, behind, at - 1, previous)
+  }
+}
+
+proof fn completed_reaches_ahead(
+  scores: [List<Int>],
+  count: Int,
+  change_cost: Int,
+  ahead: [List<Int>],
+  start: [Int],
+) {
+  require is_problem(scores, count, change_cost), is_ahead(scores, count, change_cost, ahead)
+  require 0 < start.size <= scores.size, is_assignment(start, start.size, count)
+
+  spec whole = completed(ahead, change_cost, start)
+  spec at = start.size - 1
+  claim is_assignment(whole, scores.size, count)
+    and every before in 0..start.size { whole[before] == start[before] }
+  claim total(scores, change_cost, whole) - total(scores, change_cost, start)
+    == cell(ahead, at, start[at]) - cell(scores, at, start[at])
+
+  decreases scores.size - start.size
+
+  if start.size < scores.size {
+    next = best_neighbor(ahead[start.size], change_cost, start[at])
+    completed_reaches_ahead(scores, count, change_cost, ahead, start + [next])
+  }
+}
+
+// Some assignment totals as much as `through` allows.
+proof fn bound_is_reached(
+  scores: [List<Int>],
+  count: Int,
+  change_cost: Int,
+  margin: Int,
+  behind: [List<Int>],
+  ahead: [List<Int>],
+  at: Int,
+  history: Int,
+) {
+  require is_problem(scores, count, change_cost), 0 <= at < scores.size, 0 <= history < count
+  require is_behind(scores, count, change_cost, behind), is_ahead(scores, count, change_cost, ahead)
+  require through(scores, behind, ahead, at, history) >= top(ahead[0]) - margin
+  claim is_plausible(scores, count, change_cost, margin, at, history)
+
+  start = best_start(behind, change_cost, at, history)
+  best_start_reaches_behind(scores, count, change_cost, behind, at, history)
+  completed_reaches_ahead(scores, count, change_cost, ahead, start)
+  prove every rival: List<Int> {
+    if is_assignment(rival, scores.size, count) {
+      total(scores, change_cost, rival) <= top(ahead[0])
+    }
+  } by {
+    tables_bound_every_total(scores, count, change_cost, behind, ahead, rival)
+  }
+
+  whole = completed(ahead, change_cost, start)
+  prove comes_close(scores, count, change_cost, margin, whole) and whole.get(at) == history
+}
