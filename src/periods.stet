@@ -13,11 +13,61 @@ pub data Fit {
   shortfall: Int,  // how far its score is below the best, so 0 for each one in a tie
 }
 
+// The periods follow one another from the first position to the last, and none is empty.
+pub spec fn is_division(periods: [Period], size: Int) -> Bool {
+  if periods.size == 0 { return size == 0 }
+
+  periods[0].start == 0
+    and periods[periods.size - 1].end == size
+    and every period in periods { 0 <= period.start < period.end <= size }
+    and every at in 1..periods.size { periods[at - 1].end == periods[at].start }
+}
+
+// From `start` to just before `end` there's one history, which isn't on either side.
+spec fn is_run(best: [Int], start: Int, end: Int) -> Bool {
+  0 <= start < end <= best.size
+    and every at in start..end { best[at] == best[start] }
+    and (start == 0 or best[start - 1] != best[start])
+    and (end == best.size or best[end] != best[start])
+}
+
+// How well one history explains the values from `start` to just before `end`.
+spec fn stretch_total(scores: [List<Int>], start: Int, end: Int, history: Int) -> Int {
+  if not (0 <= start <= end <= scores.size) { return 0 }
+
+  scores[start..end].sum(row => row.get(history) else 0)
+}
+
+// No history explains the period better than its first fit. Its fits are the histories that are
+// within the margin of that one, each with its true shortfall.
+pub spec fn has_right_fits(period: Period, scores: [List<Int>], count: Int, margin: Int) -> Bool {
+  first = period.fits.first() else return false
+  highest = stretch_total(scores, period.start, period.end, first.history)
+  every fit in period.fits {
+    0 <= fit.history < count
+      and fit.shortfall == highest - stretch_total(scores, period.start, period.end, fit.history)
+      and fit.shortfall <= margin
+  }
+    and every history in 0..count {
+      shortfall = highest - stretch_total(scores, period.start, period.end, history)
+      shortfall >= 0 and if shortfall <= margin { period.fits.any(fit => fit.history == history) }
+    }
+}
+
 // Takes each history's total over a period.
 fn close_fits(totals: [Int], margin: Int) -> List<Fit> {
   // A history is reported exactly when no other beats it by more than the margin.
   claim every history, total in totals {
     result.any(fit => fit.history == history) == totals.all(other => other - total <= margin)
+  }
+
+  // The best comes first, and each shortfall is measured from it.
+  claim if totals.size > 0 and margin >= 0 { result.size > 0 and result[0].shortfall == 0 }
+  claim every fit in result {
+    0 <= fit.history < totals.size
+      and 0 <= fit.shortfall <= margin
+      and every total in totals { total <= totals[fit.history] + fit.shortfall }
+      and any total in totals { total == totals[fit.history] + fit.shortfall }
   }
 
   best = totals.max() else return []
@@ -26,10 +76,23 @@ fn close_fits(totals: [Int], margin: Int) -> List<Fit> {
     if best - total <= margin { fits.push(Fit { history, shortfall: best - total }) }
   }
 
+  // Saying this before the sort saves the prover a long search.
+  prove every fit in fits {
+    0 <= fit.history < totals.size
+      and fit.shortfall == best - totals[fit.history]
+      and fit.shortfall <= margin
+  }
+    and every history, total in totals {
+      if best - total <= margin { fits.has(Fit { history, shortfall: best - total }) }
+    }
+
   fits.sorted_by(fit => fit.shortfall)
 }
 
 fn totals_of(scores: [List<Int>]) -> List<Int> {
+  claim result.size == scores[0].size
+    and every history, total in result { total == scores.sum(row => row.get(history) else 0) }
+
   List.filled_by(scores[0].size, history => scores.sum(row => row[history]))
 }
 
@@ -47,8 +110,20 @@ fn slack(losses: [Int], margin: Int) -> Int {
 
 // The start and end of each run of one history.
 fn runs(best: [Int]) -> List<(Int, Int)> {
+  claim every (start, end) in result { is_run(best, start, end) }
+  claim every at, (start, _) in result {
+    start == if at == 0 { 0 } else { result[at - 1].1 }
+  }
+
+  claim best.size == if result.last() is some((_, end)) { end } else { 0 }
+
   var found = List<(Int, Int)>(), start = 0
   for at, history in best {
+    invariant start == if found.last() is some((_, end)) { end } else { 0 }
+    invariant 0 <= start <= at and (at < best.size or start == at)
+    invariant start == best.size or every each in start..=at { best[each] == best[start] }
+    invariant start == 0 or start == best.size or best[start - 1] != best[start]
+
     if at + 1 == best.size or best[at + 1] != history {
       found.push((start, at + 1))
       start = at + 1
@@ -59,8 +134,21 @@ fn runs(best: [Int]) -> List<(Int, Int)> {
 }
 
 pub fn divide(scores: [List<Int>], best: [Int], margin: Int) -> List<Period> {
+  require margin >= 0, scores.size == best.size, scores.all(row => row.size > 0)
+  claim is_division(result, best.size)
+  claim every period in result {
+    is_run(best, period.start, period.end)
+      and has_right_fits(period, scores, scores[period.start].size, margin)
+  }
+
   var periods = List<Period>()
-  for (start, end) in runs(best) {
+  stretches = runs(best)
+  for at, (start, end) in stretches {
+    // Stating this saves the prover a long search.
+    invariant periods.size == at and every done, period in periods {
+      period.start == stretches[done].0 and period.end == stretches[done].1
+    }
+
     var earliest_start = start, latest_start = start
     if periods.last() is some(previous) {
       (former, current) = (best[start - 1], best[start])
