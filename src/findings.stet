@@ -3,7 +3,7 @@
 import ./candidates { Candidates }
 import ./evidence { Odds, score_of }
 import ./histories { produces }
-import ./periods { Period }
+import ./periods { Period, has_right_fits, is_division, is_unbeaten }
 import ./proposals { Offer, is_honest }
 import ./scales { Scale, Temperature, absolute_zero }
 import ./search
@@ -31,7 +31,8 @@ pub data Findings {
   explained: List<Explained>,
   unfit: List<Unfit>,
   missing: List<Entry>,
-  periods: List<Period>,  // whose positions are in `explained`
+  periods: List<Period>,               // whose positions are in `explained`
+  scores: ProofOnly<List<List<Int>>>,  // a row for each of `explained`
 }
 
 type Scored { entry: Entry, value: Temperature }
@@ -71,6 +72,15 @@ fn spread_of(entries: [Entry], scale: Scale) -> Int {
 // Scores the values that some history can produce, and sets the other entries aside.
 fn sift(entries: [Entry], candidates: Candidates, stray_cost: Int) -> Sifted {
   claim every each in result.scored { each.entry.content == :number(each.value) }
+  claim result.scores.size == result.scored.size and every at, each in result.scored {
+    evidence.scores(
+      candidates.histories,
+      candidates.scale.ticks(each.value),
+      stray_cost,
+      spread_of(entries, candidates.scale),
+    ) == result.scores[at]
+  }
+
   claim every each in result.unfit { is_rightly_unfit(each, candidates) }
   claim every entry in result.missing { entry.content is :missing }
   claim result.scored.size + result.unfit.size + result.missing.size == entries.size
@@ -108,7 +118,20 @@ spec fn is_rightly_explained(explained: Explained, candidates: Candidates) -> Bo
     and is_honest(explained.offer, candidates.histories, candidates.scale.ticks(explained.value))
 }
 
+// The value at this position is in the period that it names, and in no other.
+spec fn is_rightly_placed(findings: Findings, at: Int) -> Bool {
+  value = findings.explained.get(at) else return false
+  0 <= value.period < findings.periods.size and every number, period in findings.periods {
+    (period.start <= at < period.end) == (number == value.period)
+  }
+}
+
 pub fn investigate(entries: [Entry], candidates: Candidates, caution: Caution) -> Findings {
+  spec count = candidates.histories.size
+  spec spread = spread_of(entries, candidates.scale)
+  spec stray_cost = score_of(caution.stray_odds)
+  spec change_cost = score_of(caution.change_odds)
+  spec margin = score_of(caution.close_odds)
   claim every each in result.explained { is_rightly_explained(each, candidates) }
   claim every each in result.unfit { is_rightly_unfit(each, candidates) }
   claim every entry in result.missing { entry.content is :missing }
@@ -121,15 +144,40 @@ pub fn investigate(entries: [Entry], candidates: Candidates, caution: Caution) -
       or result.missing.has(entry)
   }
 
+  // Each explained value is in exactly one period.
+  claim is_division(result.periods, result.explained.size)
+  claim every at in 0..result.explained.size { is_rightly_placed(result, at) }
+
+  // By each value's own scores and the odds that were given, no other division is better, and each
+  // period lists the histories that fit it best or nearly so.
+  claim result.scores.size == result.explained.size and every at, each in result.explained {
+    ticks = candidates.scale.ticks(each.value)
+    evidence.scores(candidates.histories, ticks, stray_cost, spread) == result.scores[at]
+  }
+
+  claim is_unbeaten(result.periods, result.scores, count, change_cost)
+  claim every period in result.periods { has_right_fits(period, result.scores, count, margin) }
+
   Sifted { scored, scores, unfit, missing } =
     sift(entries, candidates, score_of(caution.stray_odds))
-  margin = score_of(caution.close_odds)
-  found = search.search(scores, candidates.histories.size, score_of(caution.change_odds), margin)
-  divided = periods.divide(scores, found.best, margin)
+  allowance = score_of(caution.close_odds)
+  found = search.search(scores, candidates.histories.size, score_of(caution.change_odds), allowance)
+  divided = periods.divide(scores, found.best, allowance)
+  proof periods.division_is_unbeaten(divided, scores, count, change_cost, margin, found.best)
+  proof periods.periods_are_apart(divided, scores.size)
 
   var explained = List<Explained>(), period = 0
   for at, Scored { entry, value } in scored {
-    invariant every done in 0..at { explained[done].entry == scored[done].entry }
+    invariant every done in 0..at {
+      explained[done].entry == scored[done].entry and explained[done].value == scored[done].value
+    }
+
+    invariant at == scored.size
+      or (0 <= period < divided.size and divided[period].start <= at <= divided[period].end)
+    invariant every done, each in explained {
+      0 <= each.period < divided.size
+        and divided[each.period].start <= done < divided[each.period].end
+    }
 
     if at == divided[period].end { period += 1 }
     ticks = candidates.scale.ticks(value)
@@ -138,5 +186,5 @@ pub fn investigate(entries: [Entry], candidates: Candidates, caution: Caution) -
     explained.push(Explained { entry, value, period, is_stray, offer })
   }
 
-  Findings { explained, unfit, missing, periods: divided }
+  Findings { explained, unfit, missing, periods: divided, scores: proof_only(scores) }
 }

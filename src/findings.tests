@@ -97,6 +97,8 @@ type Tenths = Int where -30 <= it <= 30
 
 test "the order of the candidates changes nothing" (values: List<Tenths>) {
   text = values.map(tenths => "{Degrees.units(tenths * 100_000)}\n").join("")
-  expect findings_of(text, "1C 1F/0.1C 0.5R/0.1C 1C:floor")
-    == findings_of(text, "1C:floor 0.5R/0.1C 1F/0.1C 1C")
+  one = findings_of(text, "1C 1F/0.1C 0.5R/0.1C 1C:floor")
+  other = findings_of(text, "1C:floor 0.5R/0.1C 1F/0.1C 1C")
+  expect one.explained == other.explained and one.periods == other.periods
+  expect one.unfit == other.unfit and one.missing == other.missing
 }

@@ -1,5 +1,9 @@
 // Turns the best assignment into periods. Positions and scores are as in search.stet.
 
+part proofs/periods
+
+import ./search { comes_close, is_assignment, is_plausible, is_problem }
+
 pub data Period {
   start: Int,
   end: Int,             // just past its last value
@@ -52,6 +56,30 @@ pub spec fn has_right_fits(period: Period, scores: [List<Int>], count: Int, marg
       shortfall = highest - stretch_total(scores, period.start, period.end, history)
       shortfall >= 0 and if shortfall <= margin { period.fits.any(fit => fit.history == history) }
     }
+}
+
+// How well the periods explain the series, each by its first fit, less the cost of each change.
+spec fn division_total(periods: [Period], scores: [List<Int>], change_cost: Int) -> Int {
+  last = periods.last() else return 0
+  history = last.fits.first()?.history else 0
+  cost = if periods.size > 1 { change_cost } else { 0 }
+  division_total(periods[..periods.size - 1], scores, change_cost)
+    + stretch_total(scores, last.start, last.end, history)
+    - cost
+}
+
+// No other division explains the series better, whatever histories it gives its periods.
+pub spec fn is_unbeaten(
+  periods: [Period],
+  scores: [List<Int>],
+  count: Int,
+  change_cost: Int,
+) -> Bool {
+  every rival: List<Int> {
+    if is_assignment(rival, scores.size, count) {
+      search.total(scores, change_cost, rival) <= division_total(periods, scores, change_cost)
+    }
+  }
 }
 
 // Takes each history's total over a period.
