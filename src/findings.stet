@@ -2,11 +2,11 @@
 
 import ./candidates { Candidates }
 import ./evidence { Odds, score_of }
-import ./histories { produces }
+import ./histories { History, produces }
 import ./periods { Period, has_right_fits, is_division, is_unbeaten }
 import ./proposals { Offer, is_honest }
 import ./scales { Scale, Temperature, absolute_zero }
-import ./search
+import ./search { is_plausible }
 import ./series { Entry, Flaw }
 
 pub data Caution {
@@ -126,6 +126,44 @@ spec fn is_rightly_placed(findings: Findings, at: Int) -> Bool {
   }
 }
 
+// A value is offered the histories that close divisions give it. If one of those can't produce it,
+// it's offered every candidate that can.
+spec fn is_rightly_offered(
+  offer: Offer,
+  value: Int,
+  at: Int,
+  histories: [History],
+  scores: [List<Int>],
+  change_cost: Int,
+  margin: Int,
+) -> Bool {
+  may_be_stray = any number, history in histories {
+    is_plausible(scores, histories.size, change_cost, margin, at, number)
+      and not produces(history, value)
+  }
+
+  every number, history in histories {
+    offer.includes(number)
+      == (produces(history, value)
+        and (may_be_stray or is_plausible(scores, histories.size, change_cost, margin, at, number)))
+  }
+}
+
+// Each of its period's histories that can produce the value is offered for it, and it's a stray
+// exactly when there's none.
+spec fn agrees_with_period(
+  explained: Explained,
+  periods: [Period],
+  candidates: Candidates,
+) -> Bool {
+  period = periods.get(explained.period) else return false
+  ticks = candidates.scale.ticks(explained.value)
+  every fit in period.fits {
+    candidates.histories.get(fit.history) is some(history)
+      and explained.offer.includes(fit.history) == produces(history, ticks)
+  } and explained.is_stray == every fit in period.fits { not explained.offer.includes(fit.history) }
+}
+
 pub fn investigate(entries: [Entry], candidates: Candidates, caution: Caution) -> Findings {
   spec count = candidates.histories.size
   spec spread = spread_of(entries, candidates.scale)
@@ -158,6 +196,15 @@ pub fn investigate(entries: [Entry], candidates: Candidates, caution: Caution) -
   claim is_unbeaten(result.periods, result.scores, count, change_cost)
   claim every period in result.periods { has_right_fits(period, result.scores, count, margin) }
 
+  // No history that fits equally well is kept from a value, and none is offered without a reason.
+  claim every each in result.explained { agrees_with_period(each, result.periods, candidates) }
+  claim every at, each in result.explained {
+    ticks = candidates.scale.ticks(each.value)
+    is_rightly_offered(
+      each.offer, ticks, at, candidates.histories, result.scores, change_cost, margin,
+    )
+  }
+
   Sifted { scored, scores, unfit, missing } =
     sift(entries, candidates, score_of(caution.stray_odds))
   allowance = score_of(caution.close_odds)
@@ -179,9 +226,43 @@ pub fn investigate(entries: [Entry], candidates: Candidates, caution: Caution) -
         and divided[each.period].start <= done < divided[each.period].end
     }
 
+    invariant every each in explained { agrees_with_period(each, divided, candidates) }
+    invariant every done, each in explained {
+      is_rightly_offered(
+        each.offer,
+        candidates.scale.ticks(each.value),
+        done,
+        candidates.histories,
+        scores,
+        change_cost,
+        margin,
+      )
+    }
+
     if at == divided[period].end { period += 1 }
     ticks = candidates.scale.ticks(value)
     offer = proposals.offer(candidates.histories, ticks, found.plausible[at])
+    prove every history in 0..count {
+      found.plausible[at].has(history)
+        == is_plausible(scores, count, change_cost, margin, at, history)
+    }
+
+    prove is_rightly_offered(offer, ticks, at, candidates.histories, scores, change_cost, margin)
+    prove every fit in divided[period].fits {
+      is_plausible(scores, count, change_cost, margin, at, fit.history)
+    } by {
+      periods.fit_is_plausible(
+        divided[period],
+        scores,
+        count,
+        change_cost,
+        margin,
+        found.best,
+        fit,
+        at,
+      )
+    }
+
     is_stray = not divided[period].fits.any(fit => offer.includes(fit.history))
     explained.push(Explained { entry, value, period, is_stray, offer })
   }

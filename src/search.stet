@@ -163,7 +163,7 @@ pub fn search(scores: [List<Int>], count: Int, change_cost: Int, margin: Int) ->
   // And nothing else is plausible.
   claim every at in 0..scores.size {
     every history in result.plausible[at] {
-      is_plausible(scores, count, change_cost, margin, at, history)
+      0 <= history < count and is_plausible(scores, count, change_cost, margin, at, history)
     }
   }
 
