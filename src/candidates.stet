@@ -10,6 +10,7 @@ pub type Candidates {
   pub readonly places: Int,               // the most decimal places that any of them prints
 }
   claim @histories.size > 0
+  claim every history in @histories { history.archive_scale() == @scale }
 
 pub table Unusable | message: LogLine {
   empty            | "there are no histories: give --history or --histories"
@@ -17,8 +18,21 @@ pub table Unusable | message: LogLine {
 }
 
 pub fn Candidates.new(given: [History]) -> Candidates {
+  // Every history that's given is a candidate, once, and nothing else is.
+  claim if succeeds {
+    every history in given { result.histories.count_of(history) == 1 }
+      and every history in result.histories { given.has(history) }
+  }
+
+  claim succeeds
+    == (given.size > 0
+      and every history in given { history.archive_scale() == given[0].archive_scale() })
+
   var histories = List<History>(), places = 0
-  for history in given {
+  for at, history in given {
+    invariant every each in given[..at] { histories.has(each) }
+    invariant every each in histories { given.has(each) and histories.count_of(each) == 1 }
+
     histories.push_unique(history)
     places = max(places, places_of(history.last_step().size))
   }

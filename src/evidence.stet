@@ -87,8 +87,17 @@ pub fn spread_of(values: [Int]) -> Int {
 // `stray_cost` below the weakest that can, so one slip doesn't rule out a history.
 // `spread` is that of the whole series.
 pub fn scores(histories: [History], value: Int, stray_cost: Int, spread: Int) -> List<Int>? {
-  claim if result is none {
-    every history in histories { not produces(history, value) }
+  claim (result is none) == every history in histories { not produces(history, value) }
+
+  // A history that can't produce the value is at least `stray_cost` behind each one that can.
+  claim if result is some(row) {
+    row.size == histories.size and every unable, first in histories {
+      every able, second in histories {
+        if produces(second, value) and not produces(first, value) {
+          row[unable] <= row[able] - stray_cost
+        }
+      }
+    }
   }
 
   fits = histories.map(history => {

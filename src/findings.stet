@@ -58,6 +58,16 @@ spec fn is_rightly_unfit(unfit: Unfit, candidates: Candidates) -> Bool {
   }
 }
 
+spec fn fits_a_history(entry: Entry, candidates: Candidates) -> Bool {
+  :number(value) = entry.content else return false
+  ticks = candidates.scale.ticks(value)
+  ticks >= absolute_zero and any history in candidates.histories { produces(history, ticks) }
+}
+
+spec fn fits_nothing(entry: Entry, candidates: Candidates) -> Bool {
+  entry.content is not :missing and not fits_a_history(entry, candidates)
+}
+
 fn spread_of(entries: [Entry], scale: Scale) -> Int {
   var temperatures = List<Int>()
   for entry in entries {
@@ -89,6 +99,12 @@ fn sift(entries: [Entry], candidates: Candidates, stray_cost: Int) -> Sifted {
       or result.unfit.any(each => each.entry == entry)
       or result.missing.has(entry)
   }
+
+  claim result.scored.map(each => each.entry)
+    == entries.filter(entry => fits_a_history(entry, candidates))
+  claim result.unfit.map(each => each.entry)
+    == entries.filter(entry => fits_nothing(entry, candidates))
+  claim result.missing == entries.filter(entry => entry.content is :missing)
 
   spread = spread_of(entries, candidates.scale)
   var sifted = Sifted {}
@@ -181,6 +197,13 @@ pub fn investigate(entries: [Entry], candidates: Candidates, caution: Caution) -
       or result.unfit.any(each => each.entry == entry)
       or result.missing.has(entry)
   }
+
+  // Each list has just the entries that belong in it, in the file's order.
+  claim result.explained.map(each => each.entry)
+    == entries.filter(entry => fits_a_history(entry, candidates))
+  claim result.unfit.map(each => each.entry)
+    == entries.filter(entry => fits_nothing(entry, candidates))
+  claim result.missing == entries.filter(entry => entry.content is :missing)
 
   // Each explained value is in exactly one period.
   claim is_division(result.periods, result.explained.size)
