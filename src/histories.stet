@@ -41,6 +41,20 @@ pub spec fn produces(history: History, value: Int) -> Bool {
 
 pub spec fn holds(span: Span, temperature: Int) -> Bool { span.low <= temperature <= span.high }
 
+// Whatever a history produces is one of the marks of its last step.
+pub proof fn values_are_marks(history: History, value: Int) {
+  require produces(history, value)
+
+  spec last = history.later.last() else history.observed
+  claim rounded(last, value) == value
+
+  prove every temperature: Int {
+    rounded(last, archived(history, temperature)) == archived(history, temperature)
+  } by {
+    steps_end_on_a_mark(history.observed, history.later, temperature)
+  }
+}
+
 // The scale that the history leaves its values in.
 pub fn History.archive_scale(self) -> Scale { @last_step().scale }
 
@@ -145,7 +159,7 @@ pub fn History.origin_of(self, value: Int) -> Origin? {
 
 // The coldest value at or above `lowest` that the history can produce.
 pub fn History.next_value(self, lowest: Int) -> Int {
-  claim result >= lowest
+  claim result >= lowest and produces(self, result)
   claim every temperature: Int { not (lowest <= archived(self, temperature) < result) }
 
   first = @first_mark_reaching(lowest)

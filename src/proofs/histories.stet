@@ -16,3 +16,12 @@ proof fn only_later_marks_reach(history: History, target: Int, first: Int, numbe
   steps_keep_order(history.later, position(step, first), position(step, number))
   steps_keep_order(history.later, position(step, number), position(step, first - 1))
 }
+
+proof fn steps_end_on_a_mark(first: Step, later: [Step], temperature: Int) {
+  spec value = after_steps(later, rounded(first, temperature))
+  claim rounded(later.last() else first, value) == value
+
+  rounding_keeps_marks(first, chosen_mark(first, temperature))
+  second = later.first() else return
+  steps_end_on_a_mark(second, later[1..], rounded(first, temperature))
+}
