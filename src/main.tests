@@ -1,4 +1,5 @@
 // These tests run the real main on a simulated machine.
+import csv
 import server/scenarios { CommandResult, run_command, write_file }
 
 fn with_tool(scene: fn()) {
@@ -69,6 +70,58 @@ test "readings has a row for every row, with the value as it was written" with s
       "readings - --histories histories --stray-odds 5 --close-odds 2",
       input: input,
     ) == CommandResult { stdout, stderr }
+  })
+}
+
+// What a transcriber might write, and the status that it gets under 1F/0.1C.
+table Cell    | written: Str  | status: Str {
+  plain       | "12.2"        | "fits"
+  padded      | "+12.80"      | "fits"
+  absent      | "NA"          | "missing"
+  unreachable | "12.30"       | "unfit: no history produces it"
+  too_cold    | "-9999"       | "unfit: below absolute zero"
+  too_fine    | "12.2000001"  | "unfit: more digits than a history can give"
+  misread     | "l2.2"        | "unfit: not a number"
+  bracketed   | "[12.2]"      | "unfit: not a number"
+  queried     | "?"           | "unfit: not a number"
+  dashed      | "\u{2013}1.1" | "unfit: not a number"
+}
+
+type Cells = List<Cell> where it.size <= 12
+
+test "each line of a list reaches the output as it was written" (cells: Cells) with scenarios {
+  input = cells.map(cell => "{cell.written}\n").join("")
+  var rows = List<Text>(), unfit = List<Text>()
+  for at, cell in cells {
+    rows.push("{at + 1}  {cell.written} {cell.status}")
+    if cell.status.strip_prefix("unfit: ") is some(reason) {
+      unfit.push("line {at + 1} {cell.written} {reason}")
+    }
+  }
+
+  with_tool(() => {
+    table_text = run_command("readings - -H 1F/0.1C", input: input).stdout
+    expect csv.rows(table_text, ',')[1..].map(row => row[..4].join(" ")) == rows
+
+    report = run_command("periods - -H 1F/0.1C", input: input).stdout
+    (_, listed) = report.cut_text("Values that fit no history:\n")
+    expect (listed else "").lines().map(line => line.words().list().join(" ")) == unfit
+  })
+}
+
+test "each of the odds has its own effect" with scenarios {
+  // Each 12.2 is 5.6 to 1 for 1F/0.1C, which can't produce 12.3.
+  input = "12.2\n".repeat(8) + "12.3\n"
+  (options, expected) = each(
+    ("", ["1F/0.1C  best", "Strays: 1."]),
+    ("--change-odds 10", ["Period 2: line 9", "Strays: 0."]),
+    ("--stray-odds 10000000 --change-odds 100000000", ["  0.1C     best", "Strays: 0."]),
+    ("--close-odds 1000", ["1F/0.1C  best", "to 1 behind"]),
+  )
+  with_tool(() => {
+    report = run_command("periods - --histories histories {options}".trim(), input: input).stdout
+    for text in expected { expect report.contains(text) }
+    expect report.contains("Period 2") == (options == "--change-odds 10")
   })
 }
 

@@ -52,6 +52,12 @@ fn explained_cells(value: Explained, candidates: Candidates) -> List<Text> {
 type Place = explained(Int) | unfit(Int) | missing(Int)
 
 fn in_file_order(findings: Findings) -> List<(Int, Place)> {
+  // Every entry has its place, and there are no more places than entries.
+  claim result.size == findings.explained.size + findings.unfit.size + findings.missing.size
+  claim every at, value in findings.explained { result.has((value.entry.line, :explained(at))) }
+  claim every at, value in findings.unfit { result.has((value.entry.line, :unfit(at))) }
+  claim every at, entry in findings.missing { result.has((entry.line, :missing(at))) }
+
   var places = List<(Int, Place)>()
   for at, value in findings.explained { places.push((value.entry.line, :explained(at))) }
   for at, value in findings.unfit { places.push((value.entry.line, :unfit(at))) }
