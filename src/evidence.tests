@@ -20,6 +20,28 @@ test "a value that two Fahrenheit tenths lead to is likelier than one that just 
   expect lead("0.1F/0.1C", "0.1C", 12.5) == "0.556"
 }
 
+// Sends a fine grid of temperatures forward through the history, and measures those that give the
+// value. Every boundary of the histories below falls between two points of the grid.
+fn measured_width(history: History, value: Int) -> Int {
+  gap = Scale.celsius.ticks(1) / 720
+  var hits = 0
+  for point in -1000..1000 {
+    if history.archive(value + point * gap + gap / 2) == value { hits += 1 }
+  }
+
+  hits * gap
+}
+
+test "scores agree with measuring the temperatures that lead to a value" {
+  histories =
+    candidates_of("0.1C 0.5C 1C:floor 0.1F/0.1C 1F/0.1C 1F/1C 0.5R/0.1C:truncate").histories
+  value = Scale.celsius.ticks(Degrees.units((each(-70, 130) + each(0..10)) * 100_000))
+  widths = histories.map(history => measured_width(history, value))
+  narrowest = widths.filter(ticks => ticks > 0).min() else panic("0.1C produces every tenth")
+  expect scores(histories, value, 7, temperate)
+    == widths.map(ticks => if ticks > 0 { score_of(ticks) } else { score_of(narrowest) - 7 })
+}
+
 test "a value that no history produces has no scores" {
   expect scores(candidates_of("1F/0.1C 1C").histories, Scale.celsius.ticks(12.3), 0, temperate)
     is none

@@ -27,3 +27,35 @@ test "the periods cover the series in order, with one history in each" (choices:
 
   expect covered == best.size
 }
+
+// Small scores and costs make ties common.
+type Small = Int where 0 <= it <= 6
+
+test "a change's leeway agrees with trying it in every place" (
+  rows: List<(Small, Small)>,
+  cost: Small,
+  margin: Small,
+) {
+  var scores = List<List<Int>>()
+  for (a, b) in rows { scores.push([a, b]) }
+  best = search.search(scores, 2, cost, margin).best
+  found = divide(scores, best, margin)
+  for at in 1..found.size {
+    (former, current) = (found[at - 1], found[at])
+    totals = List.filled_by(current.end, change => {
+      var sum = 0
+      for position in former.start..current.end {
+        sum += scores[position][best[if position < change { former.start } else { current.start }]]
+      }
+
+      sum
+    })
+
+    var close = List<Int>()
+    for change in former.start + 1..current.end {
+      if totals[change] >= totals[current.start] - margin { close.push(change) }
+    }
+
+    expect close.first() == current.earliest_start and close.last() == current.latest_start
+  }
+}

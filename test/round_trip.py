@@ -1,6 +1,7 @@
 #!/usr/bin/env python3
 # Checks what the built program prints against exact fractions and the textbook formulas.
 # Random histories archive random temperatures, and every printed reading is sent through again.
+# What `values` lists is compared with sending every reading near its window through the history.
 import csv
 import io
 import math
@@ -60,6 +61,13 @@ def check_readings(offer, value):
     return history
 
 
+def check_narrowest(low, high, histories, value, scale):
+    # Printing widens a range by at most a thousandth, and no history's range here is as narrow.
+    inside = Fraction(1, 1000) + Fraction(1, 10**9)
+    for end in [Fraction(low) + inside, Fraction(high) - inside]:
+        assert any(archive(history, end, scale) == value for history in histories), (low, high, histories, value)
+
+
 def check_station(rng):
     scale = rng.choice(list(SCALES))
     histories = [random_history(rng, scale) for _ in range(3)]
@@ -80,9 +88,36 @@ def check_station(rng):
     for row, (history, truth, value) in zip(rows, cases):
         offered = [check_readings(offer, value) for offer in row["readings"].split(" | ")]
         assert Fraction(row["outer_low"]) <= truth <= Fraction(row["outer_high"]), (history, truth, row)
+        check_narrowest(row["low"], row["high"], offered, value, scale)
+        check_narrowest(row["outer_low"], row["outer_high"], histories, value, scale)
         if history in offered:
             assert Fraction(row["low"]) <= truth <= Fraction(row["high"]), (history, truth, row)
 
 
+def check_values(rng):
+    scale = rng.choice(list(SCALES))
+    history = random_history(rng, scale)
+    low = Decimal(rng.randint(-30, 30)) / 10
+    high = low + Decimal(rng.randint(0, 30)) / 10
+    command = [os.environ["PROGRAM"], "values", f"--history={history}", f"--from={low}", f"--to={high}"]
+    heading, *lines, footer = subprocess.run(command, capture_output=True, text=True, check=True).stdout.splitlines()
+    assert heading == history
+
+    # Three steps of at most 2 degrees move a temperature by less than 15 on any scale.
+    size, first_scale, _ = next(steps_of(history))
+    first, last = (convert(Fraction(end), scale, first_scale) // size for end in [low - 15, high + 15])
+    produced = {archive(history, number * size, first_scale) for number in range(first, last + 1)}
+    expected = sorted(value for value in produced if Fraction(low) <= value <= Fraction(high))
+
+    listed = [line.strip().split(f"{scale}  from ") for line in lines]
+    assert [Fraction(value) for value, _ in listed] == expected, command
+    for value, readings in listed:
+        check_readings(f"{readings} by {history}", Fraction(value))
+
+    absent = [digit for digit in "0123456789" if not any(value.endswith(digit) for value, _ in listed)]
+    assert footer == f"  Final digits that never appear: {' '.join(absent) or 'none'}", command
+
+
 for seed in range(100):
     check_station(random.Random(seed))
+    check_values(random.Random(seed))
