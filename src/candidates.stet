@@ -29,8 +29,7 @@ pub fn Candidates.new(given: [History]) -> Candidates {
       and every history in given { history.archive_scale() == given[0].archive_scale() })
 
   var histories = List<History>(), places = 0
-  for at, history in given {
-    invariant every each in given[..at] { histories.has(each) }
+  for history in given {
     invariant every each in histories { given.has(each) and histories.count_of(each) == 1 }
 
     histories.push_unique(history)

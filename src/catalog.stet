@@ -4,7 +4,7 @@ import io
 import ./candidates { Candidates }
 import ./histories { History, Origin, archived, produces, values_are_marks }
 import ./notation { history_text, readings_text }
-import ./scales { Degrees, Scale, Temperature, with_places }
+import ./scales { Degrees, Temperature, with_places }
 import ./steps { position }
 
 // These readings give the value through the history, and no others do.

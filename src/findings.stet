@@ -185,7 +185,7 @@ pub fn investigate(entries: [Entry], candidates: Candidates, caution: Caution) -
   spec spread = spread_of(entries, candidates.scale)
   spec stray_cost = score_of(caution.stray_odds)
   spec change_cost = score_of(caution.change_odds)
-  spec margin = score_of(caution.close_odds)
+  spec close_margin = score_of(caution.close_odds)
   claim every each in result.explained { is_rightly_explained(each, candidates) }
   claim every each in result.unfit { is_rightly_unfit(each, candidates) }
   claim every entry in result.missing { entry.content is :missing }
@@ -217,22 +217,24 @@ pub fn investigate(entries: [Entry], candidates: Candidates, caution: Caution) -
   }
 
   claim is_unbeaten(result.periods, result.scores, count, change_cost)
-  claim every period in result.periods { has_right_fits(period, result.scores, count, margin) }
+  claim every period in result.periods {
+    has_right_fits(period, result.scores, count, close_margin)
+  }
 
   // No history that fits equally well is kept from a value, and none is offered without a reason.
   claim every each in result.explained { agrees_with_period(each, result.periods, candidates) }
   claim every at, each in result.explained {
     ticks = candidates.scale.ticks(each.value)
     is_rightly_offered(
-      each.offer, ticks, at, candidates.histories, result.scores, change_cost, margin,
+      each.offer, ticks, at, candidates.histories, result.scores, change_cost, close_margin,
     )
   }
 
   Sifted { scored, scores, unfit, missing } =
     sift(entries, candidates, score_of(caution.stray_odds))
-  allowance = score_of(caution.close_odds)
-  found = search.search(scores, candidates.histories.size, score_of(caution.change_odds), allowance)
-  divided = periods.divide(scores, found.best, allowance)
+  margin = score_of(caution.close_odds)
+  found = search.search(scores, candidates.histories.size, score_of(caution.change_odds), margin)
+  divided = periods.divide(scores, found.best, margin)
   proof periods.division_is_unbeaten(divided, scores, count, change_cost, margin, found.best)
   proof periods.periods_are_apart(divided, scores.size)
 
@@ -244,12 +246,7 @@ pub fn investigate(entries: [Entry], candidates: Candidates, caution: Caution) -
 
     invariant at == scored.size
       or (0 <= period < divided.size and divided[period].start <= at <= divided[period].end)
-    invariant every done, each in explained {
-      0 <= each.period < divided.size
-        and divided[each.period].start <= done < divided[each.period].end
-    }
 
-    invariant every each in explained { agrees_with_period(each, divided, candidates) }
     invariant every done, each in explained {
       is_rightly_offered(
         each.offer,

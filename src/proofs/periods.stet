@@ -109,7 +109,6 @@ proof fn swap_adds_no_change(
   if size > end {
     swap_adds_no_change(scores, change_cost, best, start, end, history, size - 1)
   } else {
-    prove other[..start] == best[..start]
     total_of_run(scores, change_cost, best, start, end)
     total_of_run(scores, change_cost, other, start, end)
   }
@@ -126,12 +125,14 @@ pub proof fn fit_is_plausible(
   fit: Fit,
   at: Int,
 ) {
-  require change_cost >= 0, comes_close(scores, count, change_cost, 0, best)
+  require is_problem(scores, count, change_cost), comes_close(scores, count, change_cost, 0, best)
   require is_run(best, period.start, period.end), has_right_fits(period, scores, count, margin)
   require period.fits.has(fit), period.start <= at < period.end
   claim is_plausible(scores, count, change_cost, margin, at, fit.history)
 
   swap_adds_no_change(scores, change_cost, best, period.start, period.end, fit.history, best.size)
+
+  // The best assignment still comes close when this period is given the fit's history.
   other = with_history(best, period.start, period.end, fit.history)
-  prove comes_close(scores, count, change_cost, margin, other) and other.get(at) == fit.history
+  search.close_choices_are_plausible(scores, count, change_cost, margin, other, at)
 }

@@ -106,6 +106,19 @@ proof fn tables_bound_every_total(
   }
 }
 
+pub proof fn close_choices_are_plausible(
+  scores: [List<Int>],
+  count: Int,
+  change_cost: Int,
+  margin: Int,
+  choices: [Int],
+  at: Int,
+) {
+  require is_problem(scores, count, change_cost), 0 <= at < scores.size
+  require comes_close(scores, count, change_cost, margin, choices)
+  claim is_plausible(scores, count, change_cost, margin, at, choices[at])
+}
+
 // The history that's best next to this one, given the totals on that side.
 spec fn best_neighbor(totals: [Int], change_cost: Int, history: Int) -> Int {
   claim if 0 <= history < totals.size { 0 <= result < totals.size }
@@ -210,6 +223,7 @@ proof fn bound_is_reached(
     tables_bound_every_total(scores, count, change_cost, behind, ahead, rival)
   }
 
+  // The assignment that does it is the best start, completed in the best way.
   whole = completed(ahead, change_cost, start)
-  prove comes_close(scores, count, change_cost, margin, whole) and whole.get(at) == history
+  close_choices_are_plausible(scores, count, change_cost, margin, whole, at)
 }
