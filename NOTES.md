@@ -16,11 +16,12 @@
 1. Every original reading that I'm offered gives my archived value exactly when it's sent through
    its history, and no reading that would is left out.
 2. The range that I'm given for a value holds every temperature that could have been archived as
-   that value, under every history that's offered for it.
+   that value, under every history that's offered for it, and is the narrowest that does.
 3. If histories fit equally well, I'm told of them all, whatever order I gave them in.
 4. A value that fits no history is listed as I wrote it. No value is changed or dropped.
 5. Every value that fits a history is in exactly one period, and no other division of the series
    explains its digits better.
+6. `values` lists every value in my window that a history can produce, and no other.
 
 ## Other rules
 - Rows are taken in the file's order. Labels are never read as dates, so a gap in time counts for
@@ -33,6 +34,7 @@
 - A comma inside a value is a decimal comma. A blank, NA and NaN are missing values.
 - A value below absolute zero fits no history, so an undeclared -9999 is listed and not explained.
   So is one beyond a million degrees or with a nonzero digit past six decimal places.
+- `values` includes both ends of its window, and doesn't stop at absolute zero.
 - A step's size is at most 1000, with up to six decimal places.
 - Missing and unfit values are in no period, and speak for no history. A period gets a warning if
   over a tenth of the values in its stretch are unfit.

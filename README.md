@@ -19,7 +19,8 @@ They all have to end in the archive's scale.
 ## Commands
 The series is a CSV file with a label and a value on each row, or a plain list of values, or `-` for
 standard input. For a wider file, add `--column NAME`. Declare a marker such as -99.9 with
-`--missing`. `tmp/detective periods --help` has the rest.
+`--missing`. If a plain list begins with a word, that's taken for a header, with a warning that
+`--column WORD` turns off. `tmp/detective periods --help` has the rest.
 
 **`periods`** reports the likely periods, and lists the values that don't fit.
 
@@ -78,19 +79,42 @@ histories that give the same values, such as `1C` and `1F/1C`. Use the outer ran
 
 ## What's proved, and what's tested
 Proved, in exact whole-number arithmetic, for every run that finishes:
-- Each reading that's offered gives the archived value through its history, and no other reading
-  under that history does.
-- A value's range holds every temperature that an offered history would archive as that value, and
-  its outer range does so for every candidate. Temperatures are counted in steps of 1/144,000,000 °C.
-  Rounding a range to thousandths only widens it.
-- A number is marked "no history produces it" only if no candidate can. Each row that was read ends
-  up as explained, unfit or missing, unchanged.
-- Given the scores, no division of the series beats the one that's found, and the search keeps the
-  histories of every division that ties or comes close. Given a period's totals, every history
-  that ties or comes close is kept.
+- **Reading the file.** If a file is accepted, each row's value is kept as it was written, except
+  that the first row may be a header. Unless you give `--column`, a plain list's first line is kept
+  if it has a digit, and is flagged for a warning if it's taken for a header. The proof takes the
+  guessed separator as given, and relies on the claims of Stet's csv package.
+- **Verdicts.** Each value that was read ends up as explained, unfit or missing, unchanged and in the
+  file's order. A number is explained exactly when a candidate can produce it and it isn't below
+  absolute zero. Every history that you give is a candidate, once it has been parsed.
+- **Readings.** Each reading that's offered gives the archived value through its history, and no
+  other reading under that history does.
+- **Ranges.** A value's range is the narrowest that holds every temperature that an offered history
+  would archive as that value, and its outer range is the same for all the candidates. Temperatures
+  are counted in steps of 1/144,000,000 °C. Rounding for print widens each end by under a thousandth.
+- **Periods.** Each explained value is in exactly one period. By the values' scores and the odds that
+  were given, no other division of the series is better. A period lists exactly the histories that
+  fit it best, tie or come close.
+- **Offers.** Each of a period's histories is offered for all of the period's values that it can
+  produce, and a value is a stray exactly when none of them can. In all, a value is offered just the
+  histories that close divisions give it, or every candidate that can produce it if one of those can't.
+- **`values`.** It writes a line for every value in the window that a history can produce, and for no
+  other. Each history's values rise, and each has exactly its readings.
 
-Only tested: reading the files, printing the results, the scores themselves, and the joins between
-them and the search, which include cutting its answer into periods, the leeway of each change, and
-marking strays. The tests use made-up stations with known histories, and send the printed readings
-back through a separate implementation in exact fractions. No real archive has been tried. A century
-of hourly values against eight histories takes about two seconds and 500 MB.
+Those proofs stop at the numbers: they don't cover the text that's printed, or that the command line
+reaches them intact. They compare scores, and don't say that the scores are good statistics.
+
+Only tested:
+- Which files are accepted, which spellings are numbers or missing values, whether a table's first
+  row looks like a header, labels, line numbers and the notation for histories.
+- The options, the warnings and all printing, including the counts of final digits. Generated lists
+  go through the whole program, and every line has to come out as it was written.
+- The scores, against measured widths, and the leeway of each change, against trying every place.
+  Of the scores, it's proved only that a history pays the stray odds for a value that it can't produce.
+- That the candidates' order doesn't decide between divisions that tie.
+
+The tests use made-up stations with known histories, and check the printed readings, ranges and
+`values` against a separate implementation in exact fractions. No real archive has been tried. A
+century of hourly values against eight histories takes about two seconds and 500 MB.
+
+Checked at run time: overflow, indexes, and that the scores and odds are fit for the search. It isn't
+proved that those checks never fail. If one did, the program would stop with a panic.
