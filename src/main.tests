@@ -154,6 +154,18 @@ test "a header that may be a value is never skipped without a word" with scenari
   })
 }
 
+test "a comma in a heading doesn't split the values at their decimal commas" with scenarios {
+  with_tool(() => {
+    expect run_command(
+      "readings - -H 0.1C",
+      input: "Datum|Temperatur, °C\n1871-01-01|12,2\n",
+    ).stdout.contains("\n2,1871-01-01,\"12,2\",fits,")
+    expect run_command("readings - -H 0.1C", input: "Temperatur, °C\n12,2\n12,8\n") == refusal(
+      "-: the commas look like decimal commas, so write points. If they separate columns, give --column"
+    )
+  })
+}
+
 test "an unusable series is refused" with scenarios {
   with_tool(() => {
     write_file("wide", "a,b,c\n")
