@@ -166,6 +166,42 @@ test "a comma in a heading doesn't split the values at their decimal commas" wit
   })
 }
 
+type Tenths = Int where -400 <= it <= 400
+type FewTenths = List<Tenths> where 1 <= it.size <= 4
+
+// Each value as a transcriber writes it, with this decimal mark.
+fn written(values: [Tenths], mark: Str) -> List<Text> {
+  values.map(tenths => "{(F64(tenths) / 10.0).to_fixed(1)}".replace(".", mark))
+}
+
+fn archived_cells(table_text: Str) -> List<Text> {
+  csv.rows(table_text, ',')[1..].map(row => row[2])
+}
+
+test "a table's values come out whole, whatever commas it has" (values: FewTenths) with scenarios {
+  separator = each(";", "\t", "|")
+  (label_heading, label) = each(("Jahr", "1871"), ("Tag, Zeit", "1871-01-01, 07:00"))
+  heading = each("Temp", "Temp, °C", "Temp, °C, Mittel")
+  cells = written(values, each(".", ","))
+  input = "{label_heading}{separator}{heading}\n"
+    + cells.map(cell => "{label}{separator}{cell}\n").join("")
+  with_tool(() => {
+    outcome = run_command("readings - -H 0.1C", input: input)
+    expect outcome.stderr == "" and archived_cells(outcome.stdout) == cells
+  })
+}
+
+test "a list is never split at its decimal commas without a word" (values: FewTenths)
+    with scenarios {
+  heading = each("", "Temp\n", "Temp, °C\n", "Temp,C\n", "Temp (Wien,Stadt)\n")
+  label = each("", "1871-01-01 ")
+  lines = written(values, ",").map(cell => "{label}{cell}")
+  with_tool(() => {
+    outcome = run_command("readings - -H 0.1C", input: heading + lines.join("\n"))
+    expect outcome.stderr != "" or archived_cells(outcome.stdout) == lines
+  })
+}
+
 test "an unusable series is refused" with scenarios {
   with_tool(() => {
     write_file("wide", "a,b,c\n")
