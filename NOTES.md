@@ -31,7 +31,11 @@
 - Unless `--column` names it, the values' heading has to look like a name: no missing marker, not
   begun by a number, and with more letters than digits. In a plain list it can't have a digit at
   all, and any other first line is a value.
-- A comma inside a value is a decimal comma. A blank, NA and NaN are missing values.
+- A comma separates columns only if no other separator is inside the first line and on all the rest.
+- If most rows read as one number with a decimal comma, as `12,2` and `1871,54` do, and no column is
+  named, there's a warning. Under a header such as `Temp, °C`, with its space, the file is refused.
+- A comma inside a value is a decimal comma, which a plain list has to quote.
+- A blank, NA and NaN are missing values.
 - A value below absolute zero fits no history, so an undeclared -9999 is listed and not explained.
   So is one beyond a million degrees or with a nonzero digit past six decimal places.
 - `values` includes both ends of its window, and doesn't stop at absolute zero.

@@ -90,6 +90,10 @@ fn investigate(file: cli.FileOrDash, inquiry: Inquiry, candidates: Candidates) -
     Log.line("detective: line {row.line} was taken for a header, and not a value: {row.archived}")
   }
 
+  if parsed.has_doubtful_commas {
+    Log.line("detective: the commas were taken to separate columns, and not for decimal commas")
+  }
+
   caution = Caution {
     change_odds: inquiry.change_odds,
     stray_odds: inquiry.stray_odds,

@@ -13,7 +13,8 @@ pub data Entry {
 
 pub data Series {
   entries: List<Entry> = [],
-  doubtful_header: Entry? = none,  // a first row that was taken for a header, but may be a value
+  doubtful_header: Entry? = none,     // a first row that was taken for a header, but may be a value
+  has_doubtful_commas: Bool = false,  // they were taken for separators, but may be decimal commas
 }
 
 pub type Content = missing | number(Temperature) | flawed(Flaw)
@@ -35,6 +36,7 @@ pub data Layout {
 pub type Problem =
   | no_header
   | which_column
+  | decimal_commas
   | unknown_column(Text)
   | repeated_column(Text)
   | ragged_row(line: Int)
@@ -44,6 +46,7 @@ Problem is Shown {
     match self {
       :no_header => "the first line has to name the columns. If it does, give --column"
       :which_column => "there are more than two columns, so name the values' with --column"
+      :decimal_commas => "the commas look like decimal commas, so write points. If they separate columns, give --column"
       :unknown_column(name) => "no column is called {name}"
       :repeated_column(name) => "more than one column is called {name}"
       :ragged_row(line) => "line {line} doesn't have as many cells as the first line"
@@ -131,9 +134,30 @@ fn Layout.entry(self, columns: Columns, row: [Text], line: Int) -> Entry {
   Entry { line, label, archived: row[columns.value], content: @content_of(row[columns.value]) }
 }
 
+// The csv package can be misled by commas in headings and values. So a comma gives way to another
+// separator that's on every line.
+fn separator_of(text: Str) -> csv.Separator {
+  guess = csv.guess_separator(text)
+  if guess != ',' { return guess }
+
+  (first_line, _) = text.trim_start().cut('\n')
+  others: [csv.Separator; 3] = [';', '\t', '|']
+  others.first_where(other => {
+    first_line.trim_chars(ascii_set(" \t\r;|")).has(other)
+      and text.split('\n').all(line => line.is_blank() or line.has(other))
+  }) else guess
+}
+
+// Whether the label and the value could be the two halves of a number such as 12,2.
+fn may_be_split_number(entry: Entry) -> Bool {
+  whole = entry.label.words().last() else return false
+  entry.archived.parse_digits(10) is not none
+    and Degrees.read(plain_spelling("{whole},{entry.archived}")) is not none
+}
+
 // A file's rows, as the csv package defines them. A cell is its bytes.
 spec fn rows_of(text: Str) -> List<List<List<u8>>> {
-  csv.table_of(csv.without_bom(text, true), csv.guess_separator(text))
+  csv.table_of(csv.without_bom(text, true), separator_of(text))
 }
 
 spec fn is_value_column(column: Int, first_row: [List<u8>], layout: Layout) -> Bool {
@@ -179,7 +203,8 @@ pub fn parse(text: Str, layout: Layout) -> Series {
       }
   }
 
-  var reader = csv.reader(text, csv.guess_separator(text)), series = Series {}
+  separator = separator_of(text)
+  var reader = csv.reader(text, separator), series = Series {}
   if not reader.next() { return series }
 
   columns = layout.columns(reader.row)
@@ -192,7 +217,7 @@ pub fn parse(text: Str, layout: Layout) -> Series {
 
   spec skipped = 1 - series.entries.size
   while reader.next() {
-    invariant not reader.is_exact() and reader.separator_byte() == csv.guess_separator(text)
+    invariant not reader.is_exact() and reader.separator_byte() == separator
     invariant 1 <= skipped + series.entries.size <= rows.size
     invariant rows[skipped + series.entries.size..]
       == csv.table_of(reader.remaining(), reader.separator_byte())
@@ -203,6 +228,16 @@ pub fn parse(text: Str, layout: Layout) -> Series {
     )
 
     series.entries.push(layout.entry(columns, reader.row, reader.line))
+  }
+
+  if separator == ',' and layout.column is none and layout.labels.is_empty() {
+    series.has_doubtful_commas =
+      series.entries.count(entry => may_be_split_number(entry)) > series.entries.size / 2
+
+    // A space after the header's comma alone shows that it's one heading, as in "Temp, °C".
+    if series.has_doubtful_commas and first.archived.starts_with(" ") {
+      fail Problem.decimal_commas
+    }
   }
 
   series

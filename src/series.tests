@@ -53,6 +53,21 @@ test "a list with decimal commas isn't mistaken for two columns" {
   expect contents("temp\n12,2\n12,8\n") fails Problem.ragged_row(2)
 }
 
+test "whole degrees beside whole labels are read, and doubted unless a column is named" {
+  text = "year,temp\n1871,54\n1872,55\n"
+  expect contents(text) == [:number(54), :number(55)] and parse(text, Layout {}).has_doubtful_commas
+  expect not parse(text.replace("temp", " temp"), Layout { column: "temp" }).has_doubtful_commas
+  expect not parse(
+    "day, temp\n{each("1871-01-01,54", "1,12.2", "1, 54")}",
+    Layout {},
+  ).has_doubtful_commas
+}
+
+test "another separator doesn't displace the comma unless it's inside every line" {
+  text = each("day,t,a|b\n1,2,c|d\n2,2,\n", "day,t,note;\n1,2,;\n2,2,;\n")
+  expect contents(text, Layout { column: "t" }) == [:number(2), :number(2)]
+}
+
 test "blanks and markers are missing values" {
   layout = Layout { missing: ["-99.9", "M"] }
   expect contents("day,t\n1,{each("", " ", "NA", "NaN", "-99.90", "M")}", layout) == [:missing]
