@@ -202,6 +202,14 @@ test "a list is never split at its decimal commas without a word" (values: FewTe
   })
 }
 
+test "two ditto marks don't swallow the row between them" with scenarios {
+  input = "day,temp,sky\n1,12.2,fog\n2,12.8,\"\n3,13.3,\"\n4,13.9,rain\n"
+  with_tool(() => {
+    expect run_command("readings - -H 1F/0.1C --column temp", input: input)
+      == refusal("-: line 3 has a lone quotation mark, which would join it to later lines")
+  })
+}
+
 test "an unusable series is refused" with scenarios {
   with_tool(() => {
     write_file("wide", "a,b,c\n")
