@@ -210,6 +210,28 @@ test "two ditto marks don't swallow the row between them" with scenarios {
   })
 }
 
+table Remark | written: Str {
+  word       | "fog"
+  quoted     | "\"fog, rain\""
+  ditto      | "\""
+  opened     | "\"fog"
+  closed     | "rain\""
+}
+
+type Remarks = List<Remark> where it.size <= 5
+
+test "no line is lost without a word, whatever its quotation marks" (remarks: Remarks)
+    with scenarios {
+  row = each("#,12.2,-", "1,#,-", "1,12.2,#")
+  lines = remarks.map(remark => row.replace("#", remark.written))
+  with_tool(() => {
+    outcome = run_command("readings - -H 0.1C --column t", input: "day,t,sky\n{lines.join("\n")}")
+    is_complete = outcome.exit_code == 0 and archived_cells(outcome.stdout).size == lines.size
+    expect is_complete or outcome.stderr.contains("quot")
+    expect is_complete or remarks.any(remark => remark is :ditto | :opened | :closed)
+  })
+}
+
 test "an unusable series is refused" with scenarios {
   with_tool(() => {
     write_file("wide", "a,b,c\n")
