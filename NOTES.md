@@ -31,6 +31,8 @@
 - Unless `--column` names it, the values' heading has to look like a name: no missing marker, not
   begun by a number, and with more letters than digits. In a plain list it can't have a digit at
   all, and any other first line is a value.
+- A row that quotation marks run over several lines gets a warning. A ditto mark has to be written
+  as CSV has it, `""""`, and a lone `"` is refused.
 - A comma separates columns only if no other separator is inside the first line and on all the rest.
 - If most rows read as one number with a decimal comma, as `12,2` and `1871,54` do, and no column is
   named, there's a warning. Under a header such as `Temp, °C`, with its space, the file is refused.

@@ -81,11 +81,7 @@ fn read_candidates(options: Options) -> Candidates {
   Candidates(given) catch unusable { fail Failure.bad_input(unusable.message) }
 }
 
-fn investigate(file: cli.FileOrDash, inquiry: Inquiry, candidates: Candidates) -> Findings {
-  bytes = io.reader_or_stdin(file.path()).read_all() catch e { fail Failure.read_failed("{e}") }
-  text = bytes.utf8() else fail Failure.bad_input("{file}: the text isn't UTF-8")
-  layout = series.Layout { column: inquiry.column, labels: inquiry.label, missing: inquiry.missing }
-  parsed = series.parse(text, layout) catch e { fail Failure.bad_input("{file}: {e}") }
+fn warn_of_doubts(parsed: series.Series) {
   if parsed.doubtful_header is some(row) {
     Log.line("detective: line {row.line} was taken for a header, and not a value: {row.archived}")
   }
@@ -93,6 +89,18 @@ fn investigate(file: cli.FileOrDash, inquiry: Inquiry, candidates: Candidates) -
   if parsed.has_doubtful_commas {
     Log.line("detective: the commas were taken to separate columns, and not for decimal commas")
   }
+
+  for line in parsed.joined_lines {
+    Log.line("detective: quotation marks join line {line} to later lines, as one row")
+  }
+}
+
+fn investigate(file: cli.FileOrDash, inquiry: Inquiry, candidates: Candidates) -> Findings {
+  bytes = io.reader_or_stdin(file.path()).read_all() catch e { fail Failure.read_failed("{e}") }
+  text = bytes.utf8() else fail Failure.bad_input("{file}: the text isn't UTF-8")
+  layout = series.Layout { column: inquiry.column, labels: inquiry.label, missing: inquiry.missing }
+  parsed = series.parse(text, layout) catch e { fail Failure.bad_input("{file}: {e}") }
+  warn_of_doubts(parsed)
 
   caution = Caution {
     change_odds: inquiry.change_odds,

@@ -15,6 +15,7 @@ pub data Series {
   entries: List<Entry> = [],
   doubtful_header: Entry? = none,     // a first row that was taken for a header, but may be a value
   has_doubtful_commas: Bool = false,  // they were taken for separators, but may be decimal commas
+  joined_lines: List<Int> = [],       // where a row begins that runs on, and so may hide other rows
 }
 
 pub type Content = missing | number(Temperature) | flawed(Flaw)
@@ -40,6 +41,7 @@ pub type Problem =
   | unknown_column(Text)
   | repeated_column(Text)
   | ragged_row(line: Int)
+  | ditto_mark(line: Int)
 
 Problem is Shown {
   fn text(self) -> LogLine {
@@ -50,6 +52,8 @@ Problem is Shown {
       :unknown_column(name) => "no column is called {name}"
       :repeated_column(name) => "more than one column is called {name}"
       :ragged_row(line) => "line {line} doesn't have as many cells as the first line"
+      :ditto_mark(line) =>
+        "line {line} has a lone quotation mark, which would join it to later lines"
     }
   }
 }
@@ -148,6 +152,18 @@ fn separator_of(text: Str) -> csv.Separator {
   }) else guess
 }
 
+// A quoted cell may have line breaks, but so does all that lies between two stray quotation marks.
+// If the first mark is a cell by itself, it's a ditto mark.
+fn note_line_breaks(row: [Text], line: Int, separator: u8, edit joined_lines: List<Int>) {
+  for cell in row {
+    if not cell.has('\n') { continue }
+
+    start = cell.trim_chars(" ")[0]
+    if start == separator or start is '\r' | '\n' { fail Problem.ditto_mark(line) }
+    if joined_lines.last() != line { joined_lines.push(line) }
+  }
+}
+
 // Whether the label and the value could be the two halves of a number such as 12,2.
 fn may_be_split_number(entry: Entry) -> Bool {
   whole = entry.label.words().last() else return false
@@ -207,6 +223,7 @@ pub fn parse(text: Str, layout: Layout) -> Series {
   var reader = csv.reader(text, separator), series = Series {}
   if not reader.next() { return series }
 
+  note_line_breaks(reader.row, reader.line, separator, edit series.joined_lines)
   columns = layout.columns(reader.row)
   first = layout.entry(columns, reader.row, reader.line)
   if not layout.is_header(reader.row) {
@@ -227,6 +244,7 @@ pub fn parse(text: Str, layout: Layout) -> Series {
       columns.value,
     )
 
+    note_line_breaks(reader.row, reader.line, separator, edit series.joined_lines)
     series.entries.push(layout.entry(columns, reader.row, reader.line))
   }
 

@@ -68,6 +68,16 @@ test "another separator doesn't displace the comma unless it's inside every line
   expect contents(text, Layout { column: "t" }) == [:number(2), :number(2)]
 }
 
+test "a remark may run over several lines, and its row is flagged" {
+  parsed = parse("t,sky\n1,fog\n2,\"fog,\nthen rain\"\n3,\"\"\"\"\n", Layout { column: "t" })
+  expect parsed.entries.map(entry => entry.line) == [2, 3, 5] and parsed.joined_lines == [3]
+}
+
+test "a ditto mark is refused in any column, with either line ending" {
+  row = each("\";1", "a;\"", "a;\" ") + each("\n", "\r\n")
+  expect contents("day;t\n{row}b;2\n{row.replace(" ", "")}") fails Problem.ditto_mark(2)
+}
+
 test "blanks and markers are missing values" {
   layout = Layout { missing: ["-99.9", "M"] }
   expect contents("day,t\n1,{each("", " ", "NA", "NaN", "-99.90", "M")}", layout) == [:missing]
