@@ -71,6 +71,13 @@ test "a narrow climate isn't mistaken for a history's pattern" {
   expect named(findings_of(text, "0.5C 1C 1F/1C"), "0.5C 1C 1F/1C") == ["1C 1F/1C"]
 }
 
+test "an undeclared marker that fits nothing doesn't make a narrow climate look wide" {
+  var rng = random.new(1), text = "-99.9\n".repeat(1500)
+  for _ in 0..4000 { text.add("{(27.0 + 0.85 * rng.normal()).round()}\n") }
+
+  expect named(findings_of(text, "0.5C 1C 1F/1C"), "0.5C 1C 1F/1C") == ["1C 1F/1C"]
+}
+
 test "one value is too few to choose a history" {
   expect named(findings_of("10.0", six), six) == ["0.1C 0.1F/0.1C 0.5C 0.5R/0.1C 1C 1F/0.1C"]
 }
