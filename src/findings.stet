@@ -129,6 +129,10 @@ fn sift(entries: [Entry], candidates: Candidates, stray_cost: Int) -> Sifted {
   sifted
 }
 
+fn spread_in_ticks(values: [Temperature], scale: Scale) -> Int {
+  evidence.spread_of(values.map(value => scale.ticks(value)))
+}
+
 spec fn is_rightly_explained(explained: Explained, candidates: Candidates) -> Bool {
   explained.entry.content == :number(explained.value)
     and is_honest(explained.offer, candidates.histories, candidates.scale.ticks(explained.value))
@@ -182,7 +186,6 @@ spec fn agrees_with_period(
 
 pub fn investigate(entries: [Entry], candidates: Candidates, caution: Caution) -> Findings {
   spec count = candidates.histories.size
-  spec spread = spread_of(entries, candidates.scale)
   spec stray_cost = score_of(caution.stray_odds)
   spec change_cost = score_of(caution.change_odds)
   spec close_margin = score_of(caution.close_odds)
@@ -210,9 +213,11 @@ pub fn investigate(entries: [Entry], candidates: Candidates, caution: Caution) -
   claim every at in 0..result.explained.size { is_rightly_placed(result, at) }
 
   // By each value's own scores and the odds that were given, no other division is better, and each
-  // period lists the histories that fit it best or nearly so.
+  // period lists the histories that fit it best or nearly so. Only explained values bear on a
+  // score.
   claim result.scores.size == result.explained.size and every at, each in result.explained {
     ticks = candidates.scale.ticks(each.value)
+    spread = spread_in_ticks(result.explained.map(other => other.value), candidates.scale)
     evidence.scores(candidates.histories, ticks, stray_cost, spread) == result.scores[at]
   }
 

@@ -109,3 +109,16 @@ test "the order of the candidates changes nothing" (values: List<Tenths>) {
   expect one.explained == other.explained and one.periods == other.periods
   expect one.unfit == other.unfit and one.missing == other.missing
 }
+
+type Whole = Int where 20 <= it <= 30
+
+test "values that are missing or fit nothing change no period and no offer" (
+  values: List<Whole>,
+  others: List<Tenths>,
+) {
+  given = "1C 1F/1C 1R/1C"
+  text = values.map(value => "{value}\n").join("")
+  unfit = others.map(whole => "{whole}.5\n").join("") + each("", "NA\n-9999\n?\n")
+  (without, among) = (findings_of(text, given), findings_of(text + unfit, given))
+  expect without.explained == among.explained and without.periods == among.periods
+}
