@@ -49,6 +49,6 @@
   it's offered every candidate that can.
 - "53.9F to 54.1F" means those two readings and every mark of the first step between them.
 - The final digit is the one in the finest decimal place that any candidate ends with.
-- How often a value appears, as against whether it can, counts only if the middle half of the series
-  spans the history's repeating pattern, which is 5 °C for 1F/1C. A surplus or lack of zeros never
-  counts, so 1C and 1C:truncate tie.
+- How often a value appears, as against whether it can, counts only if the middle half of the
+  explained values spans the history's repeating pattern, which is 5 °C for 1F/1C. A surplus or lack
+  of zeros never counts, so 1C and 1C:truncate tie.

@@ -85,7 +85,7 @@ pub fn spread_of(values: [Int]) -> Int {
 // Returns each history's score for a value in ticks, or none if no history can produce it.
 // A history that can't produce it has to call it a stray, such as a slip of the pen. It then scores
 // `stray_cost` below the weakest that can, so one slip doesn't rule out a history.
-// `spread` is that of the whole series.
+// `spread` is that of all the values in the series that fit a history.
 pub fn scores(histories: [History], value: Int, stray_cost: Int, spread: Int) -> List<Int>? {
   claim (result is none) == every history in histories { not produces(history, value) }
 

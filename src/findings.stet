@@ -35,14 +35,9 @@ pub data Findings {
   scores: ProofOnly<List<List<Int>>>,  // a row for each of `explained`
 }
 
-type Scored { entry: Entry, value: Temperature }
+type Fitting { entry: Entry, value: Temperature }
 
-type Sifted {
-  scored: List<Scored> = [],
-  scores: List<List<Int>> = [],  // a row for each of `scored`
-  unfit: List<Unfit> = [],
-  missing: List<Entry> = [],
-}
+type Sifted { fitting: List<Fitting> = [], unfit: List<Unfit> = [], missing: List<Entry> = [] }
 
 spec fn is_rightly_unfit(unfit: Unfit, candidates: Candidates) -> Bool {
   match unfit.entry.content {
@@ -68,45 +63,30 @@ spec fn fits_nothing(entry: Entry, candidates: Candidates) -> Bool {
   entry.content is not :missing and not fits_a_history(entry, candidates)
 }
 
-fn spread_of(entries: [Entry], scale: Scale) -> Int {
-  var temperatures = List<Int>()
-  for entry in entries {
-    if entry.content is :number(value) and scale.ticks(value) >= absolute_zero {
-      temperatures.push(scale.ticks(value))
-    }
-  }
+fn is_produced(histories: [History], value: Int) -> Bool {
+  claim result == any history in histories { produces(history, value) }
 
-  evidence.spread_of(temperatures)
+  histories.any(history => history.origin_of(value) is not none)
 }
 
-// Scores the values that some history can produce, and sets the other entries aside.
-fn sift(entries: [Entry], candidates: Candidates, stray_cost: Int) -> Sifted {
-  claim every each in result.scored { each.entry.content == :number(each.value) }
-  claim result.scores.size == result.scored.size and every at, each in result.scored {
-    evidence.scores(
-      candidates.histories,
-      candidates.scale.ticks(each.value),
-      stray_cost,
-      spread_of(entries, candidates.scale),
-    ) == result.scores[at]
-  }
-
+// Keeps the values that some history can produce, and sets the other entries aside.
+fn sift(entries: [Entry], candidates: Candidates) -> Sifted {
+  claim every each in result.fitting { each.entry.content == :number(each.value) }
   claim every each in result.unfit { is_rightly_unfit(each, candidates) }
   claim every entry in result.missing { entry.content is :missing }
-  claim result.scored.size + result.unfit.size + result.missing.size == entries.size
+  claim result.fitting.size + result.unfit.size + result.missing.size == entries.size
   claim every entry in entries {
-    result.scored.any(each => each.entry == entry)
+    result.fitting.any(each => each.entry == entry)
       or result.unfit.any(each => each.entry == entry)
       or result.missing.has(entry)
   }
 
-  claim result.scored.map(each => each.entry)
+  claim result.fitting.map(each => each.entry)
     == entries.filter(entry => fits_a_history(entry, candidates))
   claim result.unfit.map(each => each.entry)
     == entries.filter(entry => fits_nothing(entry, candidates))
   claim result.missing == entries.filter(entry => entry.content is :missing)
 
-  spread = spread_of(entries, candidates.scale)
   var sifted = Sifted {}
   for entry in entries {
     match entry.content {
@@ -116,9 +96,8 @@ fn sift(entries: [Entry], candidates: Candidates, stray_cost: Int) -> Sifted {
         ticks = candidates.scale.ticks(value)
         if ticks < absolute_zero {
           sifted.unfit.push(Unfit { entry, flaw: :below_absolute_zero })
-        } else if evidence.scores(candidates.histories, ticks, stray_cost, spread) is some(row) {
-          sifted.scored.push(Scored { entry, value })
-          sifted.scores.push(row)
+        } else if is_produced(candidates.histories, ticks) {
+          sifted.fitting.push(Fitting { entry, value })
         } else {
           sifted.unfit.push(Unfit { entry, flaw: :unreachable })
         }
@@ -131,6 +110,24 @@ fn sift(entries: [Entry], candidates: Candidates, stray_cost: Int) -> Sifted {
 
 fn spread_in_ticks(values: [Temperature], scale: Scale) -> Int {
   evidence.spread_of(values.map(value => scale.ticks(value)))
+}
+
+// A row of scores for each value.
+fn score_each(values: [Temperature], candidates: Candidates, stray_cost: Int) -> List<List<Int>> {
+  claim result.size == values.size and every at, value in values {
+    evidence.scores(
+      candidates.histories,
+      candidates.scale.ticks(value),
+      stray_cost,
+      spread_in_ticks(values, candidates.scale),
+    ) == result[at]
+  }
+
+  spread = spread_in_ticks(values, candidates.scale)
+  values.map(value => {
+    row = evidence.scores(candidates.histories, candidates.scale.ticks(value), stray_cost, spread)
+    row else panic("unfit values were set aside")
+  })
 }
 
 spec fn is_rightly_explained(explained: Explained, candidates: Candidates) -> Bool {
@@ -235,8 +232,8 @@ pub fn investigate(entries: [Entry], candidates: Candidates, caution: Caution) -
     )
   }
 
-  Sifted { scored, scores, unfit, missing } =
-    sift(entries, candidates, score_of(caution.stray_odds))
+  Sifted { fitting, unfit, missing } = sift(entries, candidates)
+  scores = score_each(fitting.map(each => each.value), candidates, score_of(caution.stray_odds))
   margin = score_of(caution.close_odds)
   found = search.search(scores, candidates.histories.size, score_of(caution.change_odds), margin)
   divided = periods.divide(scores, found.best, margin)
@@ -244,12 +241,12 @@ pub fn investigate(entries: [Entry], candidates: Candidates, caution: Caution) -
   proof periods.periods_are_apart(divided, scores.size)
 
   var explained = List<Explained>(), period = 0
-  for at, Scored { entry, value } in scored {
+  for at, Fitting { entry, value } in fitting {
     invariant every done in 0..at {
-      explained[done].entry == scored[done].entry and explained[done].value == scored[done].value
+      explained[done].entry == fitting[done].entry and explained[done].value == fitting[done].value
     }
 
-    invariant at == scored.size
+    invariant at == fitting.size
       or (0 <= period < divided.size and divided[period].start <= at <= divided[period].end)
 
     invariant every done, each in explained {
@@ -292,5 +289,6 @@ pub fn investigate(entries: [Entry], candidates: Candidates, caution: Caution) -
     explained.push(Explained { entry, value, period, is_stray, offer })
   }
 
+  prove explained.map(each => each.value) == fitting.map(each => each.value)
   Findings { explained, unfit, missing, periods: divided, scores: proof_only(scores) }
 }
