@@ -37,6 +37,14 @@ test "histories come from a file too" with scenarios {
   })
 }
 
+test "a second file of histories adds to the first" with scenarios {
+  with_tool(() => {
+    write_file("more", "1C\n")
+    report = run_command("periods - --histories histories --histories more", input: "12.2").stdout
+    expect report.contains("1F/0.1C  best")
+  })
+}
+
 test "unusable histories are refused" with scenarios {
   with_tool(() => {
     write_file("bad", "1C\n\n1X\n")
