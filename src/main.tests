@@ -45,6 +45,25 @@ test "a second file of histories adds to the first" with scenarios {
   })
 }
 
+type InFiles = List<Bool> where 1 <= it.size <= 5
+
+test "every history is a candidate, however it's given" (in_files: InFiles) with scenarios {
+  with_tool(() => {
+    var command = "values", given = List<Text>()
+    for at, is_in_file in in_files {
+      history = "{at + 1}C"
+      given.push(history)
+      write_file("file{at}", history)
+      command.add(if is_in_file { " --histories file{at}" } else { " -H {history}" })
+    }
+
+    headings = run_command(command).stdout
+      .lines()
+      .filter(line => line.ends_with("C") and not line.starts_with(" "))
+    expect headings.join(" ") == given.join(" ")
+  })
+}
+
 test "unusable histories are refused" with scenarios {
   with_tool(() => {
     write_file("bad", "1C\n\n1X\n")
