@@ -13,8 +13,8 @@ degrees, then converted and rounded to Celsius tenths. The scales are `C`, `F`, 
 `K`. A step rounds to the nearest mark, with halves away from zero, unless it ends in `:half-up`,
 `:half-down`, `:half-even`, `:truncate`, `:floor` or `:ceiling`, as in `0.5R/1F/0.1C:truncate`.
 
-Give each with `-H`, or list them in a file like [examples/histories.txt](examples/histories.txt).
-They all have to end in the archive's scale.
+Give each with `-H`, or give `--histories` a file like [examples/histories.txt](examples/histories.txt).
+Both can be repeated. The histories all have to end in the archive's scale.
 
 ## Commands
 The series is a CSV file with a label and a value on each row, or a plain list of values, or `-` for

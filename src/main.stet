@@ -18,8 +18,8 @@ import ./series
 // tenths. The scales are C, F, R (Reaumur) and K. A step rounds to the nearest, with halves away
 // from zero, unless it ends in :half-up, :half-down, :half-even, :truncate, :floor or :ceiling.
 data Options {
-  history: List<Text>,   // a candidate history
-  histories: cli.File?,  // a file of candidate histories, one on each line
+  history: List<Text>,        // a candidate history
+  histories: List<cli.File>,  // a file of candidate histories, one on each line
   command: Command,
 }
 
@@ -68,7 +68,7 @@ fn parse_history(text: Str, source: LogLine) -> History {
 
 fn read_candidates(options: Options) -> Candidates {
   var given = options.history.map(text => parse_history(text, "--history"))
-  if options.histories is some(file) {
+  for file in options.histories {
     contents = io.read_text(file.path()) catch e { fail Failure.read_failed("{e}") }
     for index, line in contents.trim_prefix("\u{feff}").lines() {
       (text, _comment) = line.cut('#')
