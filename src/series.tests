@@ -44,6 +44,11 @@ test "columns are chosen by name" {
     == [Entry { line: 2, label: "1850 1", archived: "-3", content: :number(-3) }]
 }
 
+test "of two columns, the one that isn't the label has the values" {
+  expect parse("temp,year\n12.2,1871\n", Layout { labels: ["year"] }).entries
+    == [Entry { line: 2, label: "1871", archived: "12.2", content: :number(12.2) }]
+}
+
 test "a decimal comma and a printer's minus sign are understood" {
   expect contents("Tag;Temp\n1;12,2\n2;\u{2212}0,6\n") == [:number(12.2), :number(-0.6)]
 }
