@@ -176,12 +176,18 @@ spec fn rows_of(text: Str) -> List<List<List<u8>>> {
   csv.table_of(csv.without_bom(text, true), separator_of(text))
 }
 
+spec fn is_label(heading: [u8], layout: Layout) -> Bool {
+  any name in layout.labels { heading.trim() == name.bytes }
+}
+
+// It's the one that the user named, or else the last that they didn't call a label.
 spec fn is_value_column(column: Int, first_row: [List<u8>], layout: Layout) -> Bool {
   0 <= column < first_row.size
     and if layout.column is some(name) {
       first_row[column].trim() == name.bytes
     } else {
-      column == first_row.size - 1
+      not is_label(first_row[column], layout)
+        and every later in column + 1..first_row.size { is_label(first_row[later], layout) }
     }
 }
 
