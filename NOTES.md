@@ -28,6 +28,7 @@
   nothing. Blank lines are skipped.
 - The file is UTF-8, separated by commas, semicolons, tabs or bars. With more than one column it
   needs a header, and is refused if its first row looks like data. So is a row of the wrong length.
+- Of two columns, the second has the values, unless `--column` or `--label` says otherwise.
 - Unless `--column` names it, the values' heading has to look like a name: no missing marker, not
   begun by a number, and with more letters than digits. In a plain list it can't have a digit at
   all, and any other first line is a value.

@@ -37,6 +37,7 @@ pub data Layout {
 pub type Problem =
   | no_header
   | which_column
+  | only_labels
   | decimal_commas
   | unknown_column(Text)
   | repeated_column(Text)
@@ -48,6 +49,7 @@ Problem is Shown {
     match self {
       :no_header => "the first line has to name the columns. If it does, give --column"
       :which_column => "there are more than two columns, so name the values' with --column"
+      :only_labels => "every column is a label, so name the values' with --column"
       :decimal_commas => "the commas look like decimal commas, so write points. If they separate columns, give --column"
       :unknown_column(name) => "no column is called {name}"
       :repeated_column(name) => "more than one column is called {name}"
@@ -102,9 +104,12 @@ fn Layout.is_header(self, row: [Text]) -> Bool {
   letters_in(name) > digits_in(name) and (row.size > 1 or digits_in(name) == 0)
 }
 
+// Then the user has seen the header, and there's no doubt about it.
+fn Layout.names_a_column(self) -> Bool { @column is not none or not @labels.is_empty() }
+
 // Nothing tells a list's heading from a value such as "illegible", or t2m from a misread lO.2.
 fn Layout.is_doubtful_header(self, row: [Text]) -> Bool {
-  @column is none and (row.size == 1 or digits_in(row[row.size - 1]) > 0)
+  not @names_a_column() and (row.size == 1 or digits_in(row[row.size - 1]) > 0)
 }
 
 fn begins_as_number(cell: Str) -> Bool {
@@ -124,7 +129,13 @@ fn Layout.columns(self, first_row: [Text]) -> Columns {
   if count > 1 and not @is_header(first_row) { fail Problem.no_header }
   if count > 2 and @column is none { fail Problem.which_column }
 
-  value = if @column is some(name) { find_column(first_row, name) } else { count - 1 }
+  value = if @column is some(name) {
+    find_column(first_row, name)
+  } else {
+    first_row.find_last_where(cell => not @labels.any(name => cell.trim() == name))
+      else fail Problem.only_labels
+  }
+
   var labels = @labels.map(name => find_column(first_row, name))
   if labels.is_empty() and value != 0 { labels.push(0) }
 
@@ -214,9 +225,12 @@ pub fn parse(text: Str, layout: Layout) -> Series {
     every entry in result.entries { entry.content == layout.content_of(entry.archived) }
   }
 
-  // Unless the user named the column, a list's first line is a value if it has a digit. And no
+  // Unless the user named a column, a list's first line is a value if it has a digit. And no
   // header goes unreported if it's a list's, or has a digit.
-  claim if succeeds and result.entries.size < rows.size and layout.column is none {
+  claim if succeeds
+      and result.entries.size < rows.size
+      and layout.column is none
+      and layout.labels.is_empty() {
     heading = rows[0][rows[0].size - 1]
     has_digit = heading.any(byte => byte.is_digit())
     not (rows[0].size == 1 and has_digit)
@@ -254,7 +268,7 @@ pub fn parse(text: Str, layout: Layout) -> Series {
     series.entries.push(layout.entry(columns, reader.row, reader.line))
   }
 
-  if separator == ',' and layout.column is none and layout.labels.is_empty() {
+  if separator == ',' and not layout.names_a_column() {
     series.has_doubtful_commas =
       series.entries.count(entry => may_be_split_number(entry)) > series.entries.size / 2
 

@@ -97,6 +97,7 @@ test "what can't be held exactly is flagged, and not rounded" {
 test "a file whose values can't be found for sure is refused" {
   expect contents("1850-01-01,illegible\n") fails Problem.no_header
   expect contents("a,b,c\n") fails Problem.which_column
+  expect contents("a,b\n", Layout { labels: ["a", "b"] }) fails Problem.only_labels
   expect contents("a,b\n", Layout { column: "c" }) fails Problem.unknown_column("c")
   expect contents("a,a\n", Layout { column: "a" }) fails Problem.repeated_column("a")
   expect contents("a,b\n1,2\n3\n") fails Problem.ragged_row(3)
