@@ -171,7 +171,12 @@ test "the options choose the columns and the missing values" with scenarios {
 }
 
 test "a header that may be a value is never skipped without a word" with scenarios {
-  (input, name) = each(("illegible\n12.2\n", "illegible"), ("Jan,lO.2\nFeb,12.2\n", "lO.2"))
+  (input, name) = each(
+    ("illegible\n12.2\n", "illegible"),
+    ("Jan,lO.2\nFeb,12.2\n", "lO.2"),
+    ("Jan,illegible\nFeb,12.2\n", "illegible"),
+    ("Jan 1,illegible\n2,12.2\n", "illegible"),
+  )
   command = "{each("periods", "readings")} - -H 1F/0.1C"
   with_tool(() => {
     guessed = run_command(command, input: input)
