@@ -88,6 +88,8 @@ fn Layout.content_of(self, cell: Str) -> Content {
   :flawed(if is_numeral { :too_many_digits } else { :not_a_number })
 }
 
+fn has_digit(cell: [u8]) -> Bool { cell.any(byte => byte.is_digit()) }
+
 fn digits_in(cell: Str) -> Int { cell.bytes.count(byte => byte.is_digit()) }
 
 fn letters_in(cell: Str) -> Int { cell.char_list().count(char => unicode.is_letter(char)) }
@@ -225,18 +227,23 @@ pub fn parse(text: Str, layout: Layout) -> Series {
     every entry in result.entries { entry.content == layout.content_of(entry.archived) }
   }
 
-  // Unless the user named a column, a list's first line is a value if it has a digit. And no
-  // header goes unreported if it's a list's, or has a digit.
+  // Unless the user named a column, a list's first line is a value if it has a digit. And a header
+  // is reported, unless it's a table's and has no digit, though the label below it has.
   claim if succeeds
       and result.entries.size < rows.size
       and layout.column is none
       and layout.labels.is_empty() {
     heading = rows[0][rows[0].size - 1]
-    has_digit = heading.any(byte => byte.is_digit())
-    not (rows[0].size == 1 and has_digit)
-      and if rows[0].size == 1 or has_digit {
-        result.doubtful_header is some(row) and row.archived.bytes == heading
-      }
+    is_reported = result.doubtful_header is some(row) and row.archived.bytes == heading
+    if rows[0].size == 1 {
+      not has_digit(heading) and is_reported
+    } else {
+      is_reported
+        or (not has_digit(rows[0][0])
+          and not has_digit(heading)
+          and result.entries.size > 0
+          and has_digit(result.entries[0].label))
+    }
   }
 
   separator = separator_of(text)
