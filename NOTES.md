@@ -7,10 +7,11 @@
   12.00 are one value, and so are -0.0 and 0.0. Spreadsheets drop those zeros and signs.
 - **What of a value that fits a candidate, but not its period's?** It's listed as a stray, apart
   from the values that fit none, and is explained by every candidate that can produce it.
-- **Is a word on the first line a heading or a value?** Nothing tells `temp` from `illegible`. In a
-  plain list it's taken for a header, and standard error says so, as it does for a table's heading
-  that has a digit. `--column` settles it. A table has to have a header, so `Jan,illegible` on its
-  first line is taken for one without a word.
+- **Is a word on the first line a heading or a value?** Nothing tells `temp` from `illegible`. It's
+  taken for a header, and standard error says so unless `--column` or `--label` is given. But a
+  table's first row is taken for one without a word if it has no digit and the next label has, as
+  with `date,temp` over dates. That loses a first row such as `undated,illegible`. Warning on every
+  run would close the gap.
 
 ## Rules that must always hold
 1. Every original reading that I'm offered gives my archived value exactly when it's sent through

@@ -94,7 +94,7 @@ test "readings has a row for every row, with the value as it was written" with s
   stderr = "detective: values that fit no history, and are marked unfit: 3\n"
   with_tool(() => {
     expect run_command(
-      "readings - --histories histories --stray-odds 5 --close-odds 2",
+      "readings - --column temp --histories histories --stray-odds 5 --close-odds 2",
       input: input,
     ) == CommandResult { stdout, stderr }
   })

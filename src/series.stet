@@ -84,7 +84,7 @@ fn Layout.content_of(self, cell: Str) -> Content {
     return :number(value)
   }
 
-  is_numeral = text.bytes.any(byte => byte.is_digit()) and text.to_float() is not none
+  is_numeral = has_digit(text) and text.to_float() is not none
   :flawed(if is_numeral { :too_many_digits } else { :not_a_number })
 }
 
@@ -106,12 +106,14 @@ fn Layout.is_header(self, row: [Text]) -> Bool {
   letters_in(name) > digits_in(name) and (row.size > 1 or digits_in(name) == 0)
 }
 
-// Then the user has seen the header, and there's no doubt about it.
-fn Layout.names_a_column(self) -> Bool { @column is not none or not @labels.is_empty() }
-
-// Nothing tells a list's heading from a value such as "illegible", or t2m from a misread lO.2.
-fn Layout.is_doubtful_header(self, row: [Text]) -> Bool {
-  not @names_a_column() and (row.size == 1 or digits_in(row[row.size - 1]) > 0)
+// Nothing tells a heading from a value such as "illegible", or t2m from a misread lO.2. But a row
+// with no digits is unlike the dated rows below it.
+fn is_plainly_header(row: [Text], below: [Entry]) -> Bool {
+  row.size > 1
+    and not has_digit(row[0])
+    and not has_digit(row[row.size - 1])
+    and below.size > 0
+    and has_digit(below[0].label)
 }
 
 fn begins_as_number(cell: Str) -> Bool {
@@ -251,13 +253,11 @@ pub fn parse(text: Str, layout: Layout) -> Series {
   if not reader.next() { return series }
 
   note_line_breaks(reader.row, reader.line, separator, edit series.joined_lines)
-  columns = layout.columns(reader.row)
-  first = layout.entry(columns, reader.row, reader.line)
-  if not layout.is_header(reader.row) {
-    series.entries.push(first)
-  } else if layout.is_doubtful_header(reader.row) {
-    series.doubtful_header = first
-  }
+  first_row = reader.row
+  columns = layout.columns(first_row)
+  first = layout.entry(columns, first_row, reader.line)
+  has_header = layout.is_header(first_row)
+  if not has_header { series.entries.push(first) }
 
   spec skipped = 1 - series.entries.size
   while reader.next() {
@@ -275,7 +275,14 @@ pub fn parse(text: Str, layout: Layout) -> Series {
     series.entries.push(layout.entry(columns, reader.row, reader.line))
   }
 
-  if separator == ',' and not layout.names_a_column() {
+  // A user who names a column has seen the header, so there's no doubt about the layout.
+  if layout.column is not none or not layout.labels.is_empty() { return series }
+
+  if has_header and not is_plainly_header(first_row, series.entries) {
+    series.doubtful_header = first
+  }
+
+  if separator == ',' {
     series.has_doubtful_commas =
       series.entries.count(entry => may_be_split_number(entry)) > series.entries.size / 2
 

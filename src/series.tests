@@ -38,6 +38,10 @@ test "a name may have digits in a table, but in a list only if --column gives it
   expect contents(each("T1\n2\n", "day,T1\n1,2\n"), Layout { column: "T1" }) == [:number(2)]
 }
 
+test "a header over dates isn't doubted" {
+  expect parse("date,temp\n{each("1871-01-01", "Jan 1")},12.2\n", Layout {}).doubtful_header is none
+}
+
 test "columns are chosen by name" {
   layout = Layout { column: "min", labels: ["year", "month"] }
   expect parse("year\tmonth\tmin\tmax\n1850\t1\t-3\t4\n", layout).entries
