@@ -152,6 +152,14 @@ test "each of the odds has its own effect" with scenarios {
   })
 }
 
+test "an exact tie is reported, however small the close odds" with scenarios {
+  // Three whole values are 8 to 1 for 1C, and the stray is 8 to 1 against it.
+  command = "periods - -H 1C -H 0.5C --stray-odds 8 --close-odds 1"
+  with_tool(() => {
+    expect run_command(command, input: "10\n11\n12\n12.5\n").stdout.count("tied for best") == 2
+  })
+}
+
 test "tied histories each offer their readings, and the range holds them all" with scenarios {
   with_tool(() => {
     expect run_command("readings - -H 1F -H 1F:floor -H 0.5F/1F", input: "54").stdout.ends_with(

@@ -17,6 +17,10 @@ test "ties and near ties are named as such" {
     """)
 }
 
+test "a history that's exactly 100 to 1 behind is reported" {
+  expect report_on("10\n12\n", "2R 0.2R").contains("0.2R  100.0 to 1 behind")
+}
+
 test "a digit that no candidate gives is still counted, and many unfit values bring a warning" {
   report = report_on("0.0\n0.5\n0.55\n0.6\n", "1F/0.1C")
   expect report.contains("Never seen: 1 2 3 4 7 8 9 (leaving out 1 value with more decimal places)")
