@@ -46,6 +46,8 @@
 - A step's size is at most 1000, with up to six decimal places.
 - Missing and unfit values are in no period, and speak for no history. A period gets a warning if
   over a tenth of the values in its stretch are unfit.
+- Ties are exact unless a step or an odds has two prime factors above 1000. Then a tie may show as
+  1.0 to 1 behind.
 - Candidates are sorted by their spelling, and repeats count once.
 - A value is offered every history that a close division gives it. If one of those can't produce it,
   it's offered every candidate that can.
