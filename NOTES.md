@@ -12,6 +12,14 @@
   table's first row is taken for one without a word if it has no digit and the next label has, as
   with `date,temp` over dates. That loses a first row such as `undated,illegible`. Warning on every
   run would close the gap.
+- **Should uneven frequencies decide between histories that give the same values?** They do now, if
+  the series is wide enough (see the last rule). But two narrow climates in one file, such as 4,000
+  whole degrees near 27 °C and 4,000 near 17 °C, pass for one wide one. That gives 1F/1C alone, and
+  leaves out the true 1C. Ignoring frequencies would make those tie, but also 0.1C and 0.1F/0.1C.
+- **Should `periods` say when a change may not have happened?** It prints the best division, even if
+  one without that change comes close, and a change's leeway doesn't try the periods' other
+  histories. The close divisions are in each value's offer, and under "Also possible".
+- **Should `values` stop at absolute zero?** It doesn't, so it lists -1K, which is unfit in a series.
 
 ## Rules that must always hold
 1. Every original reading that I'm offered gives my archived value exactly when it's sent through
@@ -26,7 +34,7 @@
 
 ## Other rules
 - Rows are taken in the file's order. Labels are never read as dates, so a gap in time counts for
-  nothing. Blank lines are skipped.
+  nothing. Empty lines are skipped. A line of spaces is a row, with one blank cell.
 - The file is UTF-8, separated by commas, semicolons, tabs or bars. With more than one column it
   needs a header, and is refused if its first row looks like data. So is a row of the wrong length.
 - Of two columns, the second has the values, unless `--column` or `--label` says otherwise.
@@ -42,7 +50,7 @@
 - A blank, NA and NaN are missing values.
 - A value below absolute zero fits no history, so an undeclared -9999 is listed and not explained.
   So is one beyond a million degrees or with a nonzero digit past six decimal places.
-- `values` includes both ends of its window, and doesn't stop at absolute zero.
+- `values` includes both ends of its window. Its digits that never appear are those of the window.
 - A step's size is at most 1000, with up to six decimal places.
 - Missing and unfit values are in no period, and speak for no history. A period gets a warning if
   over a tenth of the values in its stretch are unfit.

@@ -19,8 +19,8 @@ Both can be repeated. The histories all have to end in the archive's scale.
 ## Commands
 The series is a CSV file with a label and a value on each row, or a plain list of values, or `-` for
 standard input. For a wider file, add `--column NAME`. Declare a marker such as -99.9 with
-`--missing`. If a plain list begins with a word, that's taken for a header, with a warning that
-`--column WORD` turns off. `tmp/detective periods --help` has the rest.
+`--missing`. There's a warning if the header may be a value, or if the commas may be decimal commas,
+and `--column NAME` turns those off. `tmp/detective periods --help` has the rest.
 
 **`periods`** reports the likely periods, and lists the values that don't fit.
 
@@ -71,18 +71,21 @@ a wrong option or an unreadable file, and 3 if output was lost.
 ## How it decides
 A value speaks for a history in proportion to the width of the temperatures that lead to it. A change
 of practice has to overcome odds of 10,000 to 1 (`--change-odds`), and a stray 1,000 to 1
-(`--stray-odds`). Every explanation within 100 to 1 of the best is reported (`--close-odds`).
+(`--stray-odds`). Each value is offered the histories of every explanation that's within 100 to 1 of
+the best (`--close-odds`). `periods` shows only the best division, and "may have begun" moves one
+change while the histories stay the same. Other close divisions show up as "Also possible".
 
 Those odds assume that values are independent, and that the weather favors no temperature over its
-neighbors. A stuck thermometer can look like a coarse scale, and a sharply peaked climate can confuse
-histories that give the same values, such as `1C` and `1F/1C`. Use the outer range where that matters.
+neighbors. A stuck thermometer can look like a coarse scale. Values in sharp peaks, as from two
+tropical sites in one file or an undeclared -99, can confuse histories that give the same values,
+such as `1C` and `1F/1C`. Use the outer range where that matters.
 
 ## What's proved, and what's tested
 Proved, in exact whole-number arithmetic, for every run that finishes:
 - **Reading the file.** If a file is accepted, each row's value is kept as it was written, except
-  that the first row may be a header. Unless you give `--column`, a plain list's first line is kept
-  if it has a digit, and is flagged for a warning if it's taken for a header. The proof takes the
-  guessed separator as given, and relies on the claims of Stet's csv package.
+  that the first row may be a header. Unless you name a column, a header is flagged for a warning,
+  except in a table where it has no digit and the next label has. Values come from a `--label`
+  column only if `--column` names it too. The proof relies on the claims of Stet's csv package.
 - **Verdicts.** Each value that was read ends up as explained, unfit or missing, unchanged and in the
   file's order. A number is explained exactly when a candidate can produce it and it isn't below
   absolute zero. Every history that you give is a candidate, once it has been parsed.
@@ -93,7 +96,7 @@ Proved, in exact whole-number arithmetic, for every run that finishes:
   are counted in steps of 1/144,000,000 °C. Rounding for print widens each end by under a thousandth.
 - **Periods.** Each explained value is in exactly one period. By the values' scores and the odds that
   were given, no other division of the series is better. A period lists exactly the histories that
-  fit it best, tie or come close.
+  fit it best, tie or come close. Missing and unfit values have no effect on the scores.
 - **Offers.** Each of a period's histories is offered for all of the period's values that it can
   produce, and a value is a stray exactly when none of them can. In all, a value is offered just the
   histories that close divisions give it, or every candidate that can produce it if one of those can't.
@@ -104,12 +107,15 @@ Those proofs stop at the numbers: they don't cover the text that's printed, or t
 reaches them intact. They compare scores, and don't say that the scores are good statistics.
 
 Only tested:
+- Finding the separator, telling it from a decimal comma, and noticing that quotation marks have
+  joined several lines into one row.
 - Which files are accepted, which spellings are numbers or missing values, whether a table's first
   row looks like a header, labels, line numbers and the notation for histories.
 - The options, the warnings and all printing, including the counts of final digits. Generated lists
   go through the whole program, and every line has to come out as it was written.
-- The scores, against measured widths, and the leeway of each change, against trying every place.
-  Of the scores, it's proved only that a history pays the stray odds for a value that it can't produce.
+- The scores, against measured widths, and that equal odds give equal scores. It's proved that a
+  history pays the stray odds for a value that it can't produce.
+- The leeway of each change, against trying every place.
 - That the candidates' order doesn't decide between divisions that tie.
 
 The tests use made-up stations with known histories, and check the printed readings, ranges and
