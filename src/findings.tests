@@ -71,6 +71,22 @@ test "a narrow climate isn't mistaken for a history's pattern" {
   expect named(findings_of(text, "0.5C 1C 1F/1C"), "0.5C 1C 1F/1C") == ["1C 1F/1C"]
 }
 
+test "a station with two daily peaks keeps its true history, and its ranges hold the truth" {
+  var rng = random.new(1), truths = List<Int>(), text = ""
+  for at in 0..8000 {
+    celsius = (if at % 2 == 0 { 22.0 } else { 27.0 }) + 0.85 * rng.normal()
+    truths.push((celsius * 144e6).to_int() else panic("that's a temperature"))
+    text.add("{celsius.round()}\n")
+  }
+
+  findings = findings_of(text, "0.5C 1C 1F/1C")
+  expect named(findings, "0.5C 1C 1F/1C") == ["1C 1F/1C"]
+  for at, truth in truths {
+    range = findings.explained[at].offer.range
+    expect range.low <= truth <= range.high
+  }
+}
+
 test "an undeclared marker that fits nothing doesn't make a narrow climate look wide" {
   var rng = random.new(1), text = "-99.9\n".repeat(1500)
   for _ in 0..4000 { text.add("{(27.0 + 0.85 * rng.normal()).round()}\n") }

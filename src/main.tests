@@ -169,6 +169,93 @@ test "tied histories each offer their readings, and the range holds them all" wi
   })
 }
 
+test "morning and afternoon peaks don't decide between 1C and 1F/1C" with scenarios {
+  input = "22\n27\n23\n28\n21\n27\n22\n26\n".repeat(6)
+  stdout = """
+    Values that fit their period: 48. Strays: 0. Fit no history: 0. Missing: 0.
+
+    Period 1: line 1 to line 48, 48 values
+      1C     tied for best  can produce 48 of the values
+      1F/1C  tied for best  can produce 48 of the values
+      Final digit  0  1   2  3  4  5  6   7  8  9
+      Times seen   0  6  12  6  0  0  6  12  6  0
+      Never seen: 0 4 5 9
+
+    """
+  with_tool(() => {
+    expect run_command("periods - -H 1C -H 1F/1C", input: input) == CommandResult { stdout }
+  })
+}
+
+test "peaks that move aren't a change of practice" with scenarios {
+  input = "20\n25\n".repeat(4) + "22\n27\n".repeat(12)
+  stdout = """
+    Values that fit their period: 32. Strays: 0. Fit no history: 0. Missing: 0.
+
+    Period 1: line 1 to line 32, 32 values
+      1C     tied for best  can produce 32 of the values
+      1F/1C  tied for best  can produce 32 of the values
+      Final digit  0  1   2  3  4  5  6   7  8  9
+      Times seen   4  0  12  0  0  4  0  12  0  0
+      Never seen: 1 3 4 6 8 9
+
+    """
+  with_tool(() => {
+    expect run_command("periods - -H 1F/1C -H 1C --change-odds 10", input: input)
+      == CommandResult { stdout }
+  })
+}
+
+test "favored degrees don't decide between 1F and 0.5C/1F" with scenarios {
+  stdout = """
+    line,label,archived,status,period,low,high,outer_low,outer_high,readings
+    1,,41,fits,1,40.500,41.500,40.500,41.500,5.0C by 0.5C/1F | 41F by 1F
+    2,,50,fits,1,49.500,50.500,49.500,50.500,10.0C by 0.5C/1F | 50F by 1F
+    3,,59,fits,1,58.500,59.500,58.500,59.500,15.0C by 0.5C/1F | 59F by 1F
+    4,,68,fits,1,67.500,68.500,67.500,68.500,20.0C by 0.5C/1F | 68F by 1F
+
+    """
+  with_tool(() => {
+    expect run_command("readings - -H 1F -H 0.5C/1F --close-odds 1", input: "41\n50\n59\n68\n")
+      == CommandResult { stdout }
+  })
+}
+
+test "frequencies tell 0.1C from 0.1F/0.1C" with scenarios {
+  input = "10.0\n11.5\n13.0\n14.5\n9.5\n12.0\n8.0\n15.5\n"
+  stdout = """
+    Values that fit their period: 8. Strays: 0. Fit no history: 0. Missing: 0.
+
+    Period 1: line 1 to line 8, 8 values
+      0.1C  best  can produce 8 of the values
+      Final digit  0  1  2  3  4  5  6  7  8  9
+      Times seen   4  0  0  0  0  4  0  0  0  0
+      Never seen: 1 2 3 4 6 7 8 9
+
+    """
+  with_tool(() => {
+    expect run_command("periods - -H 0.1C -H 0.1F/0.1C", input: input) == CommandResult { stdout }
+  })
+}
+
+test "frequencies count for a pattern of exactly one Celsius degree" with scenarios {
+  stdout = """
+    Values that fit their period: 4. Strays: 0. Fit no history: 0. Missing: 0.
+
+    Period 1: line 1 to line 4, 4 values
+      0.2C/0.5C  best             can produce 4 of the values
+      0.5C       2.1 to 1 behind  can produce 4 of the values
+      Final digit  0  1  2  3  4  5  6  7  8  9
+      Times seen   4  0  0  0  0  0  0  0  0  0
+      Never seen: 1 2 3 4 5 6 7 8 9
+
+    """
+  with_tool(() => {
+    expect run_command("periods - -H 0.5C -H 0.2C/0.5C", input: "10\n12\n14\n16\n")
+      == CommandResult { stdout }
+  })
+}
+
 test "the options choose the columns and the missing values" with scenarios {
   with_tool(() => {
     write_file("wide", "y;m;min;max\n1850;1;-99,9;4\n")
