@@ -8,8 +8,11 @@
 // A score is the logarithm of such a chance, in millionths. It's a whole number so that sums don't
 // depend on their order, and equal fits come out exactly equal.
 
-import ./histories { History, Origin, Span, produces }
-import ./steps { Rounding, Step }
+part proofs/evidence
+
+import ./histories { History, Origin, Span, archived, produces }
+import ./scales { Scale }
+import ./steps { Rounding, Step, StepSize, rounded }
 
 const score_unit = 1_000_000.0
 
@@ -66,6 +69,8 @@ fn width(span: Span) -> Int { 2 * (span.high.ceil_div(2) - span.low.floor_div(2)
 // Counting that would let every 0 speak for truncation, with no value ever speaking against it. So
 // this measures the width that the value would have if there were no seam.
 fn fair_width(history: History, value: Int, origin: Origin) -> Int {
+  claim if history.later.is_empty() { result == history.observed.pitch() }
+
   var temperature = origin.span.high
   var seamless = History { observed: apply_one_sided(history.observed, edit temperature) }
   for step in history.later { seamless.later.push(apply_one_sided(step, edit temperature)) }
@@ -74,14 +79,63 @@ fn fair_width(history: History, value: Int, origin: Origin) -> Int {
   width(same_value.span)
 }
 
+spec fn cycle_of(step: Step) -> Int {
+  if step.rounding is :half_even { 2 * step.pitch() } else { step.pitch() }
+}
+
+// Every step rounds in the same way again, `length` ticks further on.
+spec fn repeats_after(steps: [Step], length: Int) -> Bool {
+  length > 0 and every step in steps { length % cycle_of(step) == 0 }
+}
+
+// How often a value appears counts for a history only if its pattern repeats within 1 °C, and the
+// series spans it.
+spec fn frequencies_count(history: History, spread: Int) -> Bool {
+  any length: Int {
+    repeats_after(history.steps(), length) and length <= Scale.celsius.ticks(1) and length <= spread
+  }
+}
+
+// A single step has no wider and narrower values, so its frequencies have nothing to count for.
+spec fn favors_no_value(history: History, spread: Int) -> Bool {
+  history.later.is_empty() or not frequencies_count(history, spread)
+}
+
+spec fn is_coarsest(pitch: Int, history: History) -> Bool {
+  every step in history.steps() { step.pitch() <= pitch }
+    and any step in history.steps() { step.pitch() == pitch }
+}
+
+// The two histories give the same values and have the same coarsest step, and neither favors a
+// value. So nothing in a series with this spread may tell them apart.
+pub spec fn must_tie(first: History, second: History, spread: Int) -> Bool {
+  opaque
+  every value: Int { produces(first, value) == produces(second, value) }
+    and any step in first.steps() {
+      is_coarsest(step.pitch(), first) and is_coarsest(step.pitch(), second)
+    }
+    and favors_no_value(first, spread)
+    and favors_no_value(second, spread)
+}
+
 // Whether the history's pattern of wider and narrower values repeats within `spread` ticks.
 fn repeats_within(history: History, spread: Int) -> Bool {
-  var length = 1
-  for step in history.steps() {
-    cycle = if step.rounding is :half_even { 2 * step.pitch() } else { step.pitch() }
-    length = (length / length.gcd(cycle)).checked_mul(cycle) else return false
+  claim if result {
+    any length: Int { repeats_after(history.steps(), length) and length <= spread }
   }
 
+  var length = 1
+  steps = history.steps()
+  for at, step in steps {
+    invariant repeats_after(steps[..at], length)
+
+    cycle = if step.rounding is :half_even { 2 * step.pitch() } else { step.pitch() }
+    spec before = length
+    length = (length / length.gcd(cycle)).checked_mul(cycle) else return false
+    proof longer_pattern_repeats(steps[..at], before, cycle, before.gcd(cycle), length)
+  }
+
+  prove repeats_after(history.steps(), length)
   length <= spread
 }
 
@@ -89,6 +143,8 @@ fn repeats_within(history: History, spread: Int) -> Bool {
 // clear of that degree because of its climate, which would pass for evidence. So unless the series
 // spans the whole pattern, each value gets the usual width, which is the coarsest step's.
 fn trusted_width(history: History, value: Int, origin: Origin, spread: Int) -> Int {
+  claim if favors_no_value(history, spread) { is_coarsest(result, history) }
+
   if repeats_within(history, spread) { return fair_width(history, value, origin) }
 
   history.steps().map(step => step.pitch()).max() else panic("a history has a first step")
@@ -121,10 +177,51 @@ pub fn scores(histories: [History], value: Int, stray_cost: Int, spread: Int) ->
     }
   }
 
+  claim if result is some(row) {
+    every one, first in histories {
+      every other, second in histories {
+        if must_tie(first, second, spread) { row[one] == row[other] }
+      }
+    }
+  }
+
   fits = histories.map(history => {
     history.origin_of(value).map(origin => score_of(trusted_width(history, value, origin, spread)))
   })
 
+  prove every at, history in histories { (fits[at] is not none) == produces(history, value) }
+
+  prove every one, first in histories {
+    every other, second in histories {
+      if must_tie(first, second, spread) { fits[one] == fits[other] }
+    }
+  } by {
+    prove produces(first, value) == produces(second, value)
+    if first.origin_of(value) is some(a) and second.origin_of(value) is some(b) {
+      prove trusted_width(first, value, a, spread) == trusted_width(second, value, b, spread)
+    }
+  }
+
   weakest = try fits.filter_map(fit => fit).min()
   fits.map(fit => fit else weakest - stray_cost)
+}
+
+spec fn nearest(size: StepSize, scale: Scale) -> Step { Step { scale, size } }
+
+// 1C and 1F/1C have to tie in any series, and so do 1F and 0.5C/1F.
+pub proof fn whole_degrees_must_tie(spread: Int) {
+  spec (celsius, fahrenheit) = (nearest(1, :celsius), nearest(1, :fahrenheit))
+  claim must_tie(
+    History { observed: celsius },
+    History { observed: fahrenheit, later: [celsius] },
+    spread,
+  )
+  claim must_tie(
+    History { observed: fahrenheit },
+    History { observed: nearest(0.5, :celsius), later: [fahrenheit] },
+    spread,
+  )
+
+  finer_step_changes_nothing(fahrenheit, celsius, spread)
+  finer_step_changes_nothing(nearest(0.5, :celsius), fahrenheit, spread)
 }

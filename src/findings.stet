@@ -1,12 +1,12 @@
 // The whole investigation of one series, from its entries to a verdict on each.
 
 import ./candidates { Candidates }
-import ./evidence { Odds, score_of }
+import ./evidence { Odds, must_tie, score_of }
 import ./histories { History, produces }
-import ./periods { Period, has_right_fits, is_division, is_unbeaten }
+import ./periods { Period, are_tied, has_right_fits, is_division, is_unbeaten }
 import ./proposals { Offer, is_honest }
 import ./scales { Scale, Temperature, absolute_zero }
-import ./search { is_plausible }
+import ./search { is_plausible, is_problem }
 import ./series { Entry, Flaw }
 
 pub data Caution {
@@ -218,6 +218,7 @@ pub fn investigate(entries: [Entry], candidates: Candidates, caution: Caution) -
     evidence.scores(candidates.histories, ticks, stray_cost, spread) == result.scores[at]
   }
 
+  claim is_problem(result.scores, count, change_cost)
   claim is_unbeaten(result.periods, result.scores, count, change_cost)
   claim every period in result.periods {
     has_right_fits(period, result.scores, count, close_margin)
@@ -291,4 +292,55 @@ pub fn investigate(entries: [Entry], candidates: Candidates, caution: Caution) -
 
   prove explained.map(each => each.value) == fitting.map(each => each.value)
   Findings { explained, unfit, missing, periods: divided, scores: proof_only(scores) }
+}
+
+// Whatever the series and the odds, two candidates that must tie do so in every period that lists
+// either, and a value that's offered one is offered the other.
+pub proof fn ties_are_kept(
+  entries: [Entry],
+  candidates: Candidates,
+  caution: Caution,
+  one: Int,
+  other: Int,
+) {
+  spec count = candidates.histories.size
+
+  require 0 <= one < count, 0 <= other < count
+
+  spec found = investigate(entries, candidates, caution)
+  spec spread = spread_in_ticks(found.explained.map(each => each.value), candidates.scale)
+
+  require must_tie(candidates.histories[one], candidates.histories[other], spread)
+
+  claim every period in found.periods { are_tied(period, one, other) }
+  claim every each in found.explained { each.offer.includes(one) == each.offer.includes(other) }
+
+  spec change_cost = score_of(caution.change_odds)
+  spec margin = score_of(caution.close_odds)
+  prove every at, row in found.scores { row.size == count and row[one] == row[other] } by {
+    prove evidence.scores(
+      candidates.histories,
+      candidates.scale.ticks(found.explained[at].value),
+      score_of(caution.stray_odds),
+      spread,
+    ) == row
+  }
+
+  prove search.score_alike(found.scores, one, other)
+  prove every period in found.periods { are_tied(period, one, other) } by {
+    periods.equal_scores_tie(period, found.scores, count, margin, one, other)
+  }
+
+  prove every at, each in found.explained {
+    each.offer.includes(one) == each.offer.includes(other)
+  } by {
+    search.equal_scores_are_equally_plausible(
+      found.scores, count, change_cost, margin, at, one, other,
+    )
+    search.equal_scores_are_equally_plausible(
+      found.scores, count, change_cost, margin, at, other, one,
+    )
+    prove produces(candidates.histories[one], candidates.scale.ticks(each.value))
+      == produces(candidates.histories[other], candidates.scale.ticks(each.value))
+  }
 }

@@ -138,3 +138,25 @@ test "values that are missing or fit nothing change no period and no offer" (
   (without, among) = (findings_of(text, given), findings_of(text + unfit, given))
   expect without.explained == among.explained and without.periods == among.periods
 }
+
+type Peak { degree: Whole, days: Days }
+type Days = Int where 1 <= it <= 40
+type Peaks = List<Peak> where it.size <= 6
+
+test "no climate and no odds part histories that must tie" (peaks: Peaks, caution: Caution) {
+  (twins, rivals) =
+    each(("1C 1F/1C", "0.5C 2C"), ("1F 0.5C/1F", "0.5F 1C/1F"), ("1F/1C 0.5R/1C:floor", "1R/1C"))
+  candidates = candidates_of("{twins} {rivals}")
+  numbers = candidates_of(twins).histories.filter_map(history => candidates.histories.find(history))
+  [one, other] = numbers else panic("both twins are candidates")
+  text = peaks.map(peak => "{peak.degree}\n".repeat(peak.days)).join("")
+  findings = investigate(series.parse(text, series.Layout {}).entries, candidates, caution)
+  for period in findings.periods {
+    expect period.fits.first_where(fit => fit.history == one)?.shortfall
+      == period.fits.first_where(fit => fit.history == other)?.shortfall
+  }
+
+  for value in findings.explained {
+    expect value.offer.includes(one) == value.offer.includes(other)
+  }
+}

@@ -128,6 +128,12 @@ pub fn History.origin_of(self, value: Int) -> Origin? {
     origin.first_mark <= origin.last_mark and origin.span.low <= origin.span.high
   }
 
+  // With a single step, the value is the reading itself.
+  claim if @later.is_empty() and result is some(origin) {
+    origin.span.low == @observed.threshold(origin.first_mark)
+      and origin.span.high == @observed.threshold(origin.first_mark + 1) - 1
+  }
+
   first = @first_mark_reaching(value)
   next = @first_mark_reaching(value + 1)
   prove every temperature: Int {
@@ -143,6 +149,12 @@ pub fn History.origin_of(self, value: Int) -> Origin? {
   }
 
   if first >= next { return none }
+
+  prove if @later.is_empty() {
+    position(@observed, first) == value and position(@observed, next - 1) == value
+  }
+
+  prove if @later.is_empty() { next == first + 1 }
 
   span = Span { low: @observed.threshold(first), high: @observed.threshold(next) - 1 }
   prove every temperature: Int {

@@ -2,7 +2,7 @@
 
 part proofs/periods
 
-import ./search { comes_close, is_assignment, is_plausible, is_problem }
+import ./search { comes_close, is_assignment, is_plausible, is_problem, score_alike }
 
 pub data Period {
   start: Int,
@@ -56,6 +56,14 @@ pub spec fn has_right_fits(period: Period, scores: [List<Int>], count: Int, marg
       shortfall = highest - stretch_total(scores, period.start, period.end, history)
       shortfall >= 0 and if shortfall <= margin { period.fits.any(fit => fit.history == history) }
     }
+}
+
+// If the period lists either history, it lists both, and with the same shortfall.
+pub spec fn are_tied(period: Period, one: Int, other: Int) -> Bool {
+  every shortfall: Int {
+    period.fits.has(Fit { history: one, shortfall })
+      == period.fits.has(Fit { history: other, shortfall })
+  }
 }
 
 // How well the periods explain the series, each by its first fit, less the cost of each change.

@@ -136,3 +136,19 @@ pub proof fn fit_is_plausible(
   other = with_history(best, period.start, period.end, fit.history)
   search.close_choices_are_plausible(scores, count, change_cost, margin, other, at)
 }
+
+pub proof fn equal_scores_tie(
+  period: Period,
+  scores: [List<Int>],
+  count: Int,
+  margin: Int,
+  one: Int,
+  other: Int,
+) {
+  require has_right_fits(period, scores, count, margin), score_alike(scores, one, other)
+  require 0 <= one < count, 0 <= other < count
+  claim are_tied(period, one, other)
+
+  prove stretch_total(scores, period.start, period.end, one)
+    == stretch_total(scores, period.start, period.end, other)
+}

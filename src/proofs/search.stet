@@ -227,3 +227,67 @@ proof fn bound_is_reached(
   whole = completed(ahead, change_cost, start)
   close_choices_are_plausible(scores, count, change_cost, margin, whole, at)
 }
+
+pub spec fn score_alike(scores: [List<Int>], one: Int, other: Int) -> Bool {
+  every row in scores { row.get(one) == row.get(other) }
+}
+
+spec fn replaced(choices: [Int], one: Int, other: Int) -> [Int] {
+  claim result.size == choices.size and every at, history in choices {
+    result[at] == if history == one { other } else { history }
+  }
+
+  choices.map(history => if history == one { other } else { history })
+}
+
+// Putting one history in place of its equal changes no score, and adds no change. This is about the
+// first `size` positions.
+proof fn replacing_loses_nothing(
+  scores: [List<Int>],
+  change_cost: Int,
+  choices: [Int],
+  one: Int,
+  other: Int,
+  size: Int,
+) {
+  require change_cost >= 0, score_alike(scores, one, other), 0 <= size <= choices.size
+  claim total(scores, change_cost, replaced(choices, one, other)[..size])
+    >= total(scores, change_cost, choices[..size])
+  decreases size
+
+  if size > 0 {
+    replacing_loses_nothing(scores, change_cost, choices, one, other, size - 1)
+  }
+}
+
+pub proof fn equal_scores_are_equally_plausible(
+  scores: [List<Int>],
+  count: Int,
+  change_cost: Int,
+  margin: Int,
+  at: Int,
+  one: Int,
+  other: Int,
+) {
+  require is_problem(scores, count, change_cost), score_alike(scores, one, other)
+  require 0 <= at < scores.size, 0 <= other < count
+  claim if is_plausible(scores, count, change_cost, margin, at, one) {
+    is_plausible(scores, count, change_cost, margin, at, other)
+  }
+
+  prove every choices: List<Int> {
+    if comes_close(scores, count, change_cost, margin, choices) and choices.get(at) == one {
+      is_plausible(scores, count, change_cost, margin, at, other)
+    }
+  } by {
+    replacing_loses_nothing(scores, change_cost, choices, one, other, choices.size)
+    close_choices_are_plausible(
+      scores,
+      count,
+      change_cost,
+      margin,
+      replaced(choices, one, other),
+      at,
+    )
+  }
+}
