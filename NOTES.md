@@ -12,10 +12,6 @@
   table's first row is taken for one without a word if it has no digit and the next label has, as
   with `date,temp` over dates. That loses a first row such as `undated,illegible`. Warning on every
   run would close the gap.
-- **Should uneven frequencies decide between histories that give the same values?** They do now, if
-  the series is wide enough (see the last rule). But two narrow climates in one file, such as 4,000
-  whole degrees near 27 °C and 4,000 near 17 °C, pass for one wide one. That gives 1F/1C alone, and
-  leaves out the true 1C. Ignoring frequencies would make those tie, but also 0.1C and 0.1F/0.1C.
 - **Should `periods` say when a change may not have happened?** It prints the best division, even if
   one without that change comes close, and a change's leeway doesn't try the periods' other
   histories. The close divisions are in each value's offer, and under "Also possible".
@@ -31,6 +27,9 @@
 5. Every value that fits a history is in exactly one period, and no other division of the series
    explains its digits better.
 6. `values` lists every value in my window that a history can produce, and no other.
+7. Whatever the series and the odds, 1C and 1F/1C tie in every period that lists either, and a value
+   that's offered one is offered the other. The same goes for any two histories that give the same
+   values and have the same coarsest step, where neither's frequencies count.
 
 ## Other rules
 - Rows are taken in the file's order. Labels are never read as dates, so a gap in time counts for
@@ -61,6 +60,5 @@
   it's offered every candidate that can.
 - "53.9F to 54.1F" means those two readings and every mark of the first step between them.
 - The final digit is the one in the finest decimal place that any candidate ends with.
-- How often a value appears, as against whether it can, counts only if the middle half of the
-  explained values spans the history's repeating pattern, which is 5 °C for 1F/1C. A surplus or lack
-  of zeros never counts, so 1C and 1C:truncate tie.
+- A history's pattern is as long as the least common multiple of its steps, with a half-even step
+  counted at twice its size. A surplus or lack of zeros never counts, so 1C and 1C:truncate tie.

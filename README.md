@@ -75,10 +75,17 @@ of practice has to overcome odds of 10,000 to 1 (`--change-odds`), and a stray 1
 the best (`--close-odds`). `periods` shows only the best division, and "may have begun" moves one
 change while the histories stay the same. Other close divisions show up as "Also possible".
 
-Those odds assume that values are independent, and that the weather favors no temperature over its
-neighbors. A stuck thermometer can look like a coarse scale. Values in sharp peaks, as from two
-tropical sites in one file or an undeclared -99, can confuse histories that give the same values,
-such as `1C` and `1F/1C`. Use the outer range where that matters.
+Some histories lead to one value from a wider range than to the next, in a pattern that repeats. No
+series can settle whether a favored degree comes from that or from the weather. So how often a value
+appears counts for a history only if its pattern repeats within 1 °C, with exactly 1 °C included, and
+the middle half of the explained values spans the pattern. Otherwise each value that it can produce
+gets the width of its coarsest step. So `1C` and `1F/1C`, whose pattern is 5 °C long, always tie, and
+so do `1F` and `0.5C/1F`. `0.1C` and `0.1F/0.1C`, whose pattern is 0.5 °C long, are told apart.
+
+The odds assume that values are independent, and that within a degree the weather favors no
+temperature over its neighbors. One value that's repeated very often, such as an undeclared gap
+marker, can still sway the short patterns, and a stuck thermometer can look like a coarse scale. Use
+the outer range where that matters.
 
 ## What's proved, and what's tested
 Proved, in exact whole-number arithmetic, for every run that finishes:
@@ -100,6 +107,9 @@ Proved, in exact whole-number arithmetic, for every run that finishes:
 - **Offers.** Each of a period's histories is offered for all of the period's values that it can
   produce, and a value is a stray exactly when none of them can. In all, a value is offered just the
   histories that close divisions give it, or every candidate that can produce it if one of those can't.
+- **Ties.** Whatever the series and the odds, `1C` and `1F/1C` tie in every period that lists either,
+  and a value that's offered one is offered the other. So do `1F` and `0.5C/1F`, and any two histories
+  that give the same values and have the same coarsest step, where neither's frequencies count.
 - **`values`.** It writes a line for every value in the window that a history can produce, and for no
   other. Each history's values rise, and each has exactly its readings.
 
@@ -113,8 +123,9 @@ Only tested:
   row looks like a header, labels, line numbers and the notation for histories.
 - The options, the warnings and all printing, including the counts of final digits. Generated lists
   go through the whole program, and every line has to come out as it was written.
-- The scores, against measured widths, and that equal odds give equal scores. It's proved that a
-  history pays the stray odds for a value that it can't produce.
+- The scores, against measured widths, that frequencies do count for a short pattern, measuring the
+  middle half of the values, and that equal odds give equal scores. It's proved that a history pays
+  the stray odds for a value that it can't produce.
 - The leeway of each change, against trying every place.
 - That the candidates' order doesn't decide between divisions that tie.
 

@@ -118,10 +118,10 @@ pub spec fn must_tie(first: History, second: History, spread: Int) -> Bool {
     and favors_no_value(second, spread)
 }
 
-// Whether the history's pattern of wider and narrower values repeats within `spread` ticks.
-fn repeats_within(history: History, spread: Int) -> Bool {
+// Whether the history's pattern of wider and narrower values repeats within `limit` ticks.
+fn repeats_within(history: History, limit: Int) -> Bool {
   claim if result {
-    any length: Int { repeats_after(history.steps(), length) and length <= spread }
+    any length: Int { repeats_after(history.steps(), length) and length <= limit }
   }
 
   var length = 1
@@ -136,16 +136,21 @@ fn repeats_within(history: History, spread: Int) -> Bool {
   }
 
   prove repeats_after(history.steps(), length)
-  length <= spread
+  length <= limit
 }
 
-// 1F/1C gives one Celsius degree in five half the width of the rest. A tropical series may stay
-// clear of that degree because of its climate, which would pass for evidence. So unless the series
-// spans the whole pattern, each value gets the usual width, which is the coarsest step's.
+// The weather can favor one degree over the next, so a longer pattern could be the climate's.
+const longest_pattern = Scale.celsius.ticks(1)
+
+// 1F/1C gives one Celsius degree in five half the width of the rest. A series may stay clear of
+// that degree because of its climate, which would pass for evidence. So unless the pattern is short
+// and the series spans it, each value gets the usual width, which is the coarsest step's.
 fn trusted_width(history: History, value: Int, origin: Origin, spread: Int) -> Int {
   claim if favors_no_value(history, spread) { is_coarsest(result, history) }
 
-  if repeats_within(history, spread) { return fair_width(history, value, origin) }
+  if repeats_within(history, min(spread, longest_pattern)) {
+    return fair_width(history, value, origin)
+  }
 
   history.steps().map(step => step.pitch()).max() else panic("a history has a first step")
 }

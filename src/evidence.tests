@@ -47,10 +47,21 @@ fn measured_width(history: History, value: Int) -> Int {
 }
 
 test "scores agree with measuring the temperatures that lead to a value" {
-  histories =
-    candidates_of("0.1C 0.5C 1C:floor 0.1F/0.1C 1F/0.1C 1F/1C 0.5R/0.1C:truncate").histories
+  histories = candidates_of(
+    "0.1C 0.5C 1C:floor 0.1F/0.1C 0.2C/0.5C 1F/0.1C 1F/1C 0.5R/0.1C:truncate"
+  ).histories
   value = Scale.celsius.ticks(Degrees.units((each(-70, 130) + each(0..10)) * 100_000))
-  widths = histories.map(history => measured_width(history, value))
+  widths = histories.map(history => {
+    measured = measured_width(history, value)
+
+    // Its pattern is 5 °C long, so every value that it gives counts as a whole degree.
+    if history == parse_history("1F/1C") and measured > 0 {
+      Scale.celsius.ticks(1)
+    } else {
+      measured
+    }
+  })
+
   narrowest = widths.filter(ticks => ticks > 0).min() else panic("0.1C produces every tenth")
   expect scores(histories, value, 7, temperate)
     == widths.map(ticks => if ticks > 0 { score_of(ticks) } else { score_of(narrowest) - 7 })
@@ -74,9 +85,19 @@ test "every value that a history produces has a score" (history: History, temper
 }
 
 test "uneven widths count only if the series spans their pattern" {
-  expect lead("1F/1C", "1C", 27, spread: Scale.celsius.ticks(5)) == "1.111"
-  expect lead("1F/1C", "1C", 27, spread: Scale.celsius.ticks(4.9)) == "1.000"
+  expect lead("0.1F/0.1C", "0.1C", 27.2, spread: Scale.celsius.ticks(0.5)) == "1.111"
+  expect lead("0.1F/0.1C", "0.1C", 27.2, spread: Scale.celsius.ticks(0.4)) == "1.000"
+  expect lead("0.2C/0.5C", "0.5C", 27, spread: Scale.celsius.ticks(1)) == "1.200"
+  expect lead("0.2C/0.5C", "0.5C", 27, spread: Scale.celsius.ticks(1) - 1) == "1.000"
   expect lead("1F/0.1C", "0.1C", 27.2, spread: 0) == "5.556"
+}
+
+test "uneven widths never count if their pattern is longer than one Celsius degree" {
+  spread = Scale.celsius.ticks(each(4.9, 5, 1000))
+  expect lead("1F/1C", "1C", 27, spread) == "1.000"
+  expect lead("0.15C/0.35C", "0.35C", 0, spread) == "1.000"  // This pattern is 1.05 °C long.
+  expect lead("0.5C/1C:half-even", "1C", 26, spread) == "1.000"
+  expect lead("0.1C/0.2C:half-even", "0.2C", 26, spread) == "1.500"
 }
 
 expect spread_of([900, 3, 1, 2, -900]) == 2 and spread_of([7]) == 0 and spread_of([]) == 0

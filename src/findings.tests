@@ -92,6 +92,10 @@ test "an undeclared marker that fits nothing doesn't make a narrow climate look 
   for _ in 0..4000 { text.add("{(27.0 + 0.85 * rng.normal()).round()}\n") }
 
   expect named(findings_of(text, "0.5C 1C 1F/1C"), "0.5C 1C 1F/1C") == ["1C 1F/1C"]
+
+  // Only a short pattern depends on the spread.
+  stuck = "-99.99\n".repeat(20) + "12.5\n".repeat(20)
+  expect named(findings_of(stuck, "0.1C 0.1F/0.1C"), "0.1C 0.1F/0.1C") == ["0.1C 0.1F/0.1C"]
 }
 
 test "one value is too few to choose a history" {
