@@ -10,7 +10,7 @@ import ./histories { History }
 import ./notation
 import ./readings
 import ./report
-import ./scales { Temperature }
+import ./scales { Temperature, is_beyond_weather }
 import ./series
 
 // Works out the scale and rounding step behind converted temperature records.
@@ -95,7 +95,17 @@ fn warn_of_doubts(parsed: series.Series) {
   }
 }
 
+// Findings come from one place, which gives the warnings.
+claim never uses findings.investigate except [investigate]
+
 fn investigate(file: cli.FileOrDash, inquiry: Inquiry, candidates: Candidates) -> Findings {
+  // No value beyond the weather's limits is explained without a warning. It's given before the
+  // findings are returned, since a closed pipe may end the program while they're being printed.
+  claim after findings.investigate(_, given, _) returned found {
+    Log.line.calls.size
+      == if found.explained.any(each => is_beyond_weather(each.value, given.scale)) { 1 } else { 0 }
+  }
+
   bytes = io.reader_or_stdin(file.path()).read_all() catch e { fail Failure.read_failed("{e}") }
   text = bytes.utf8() else fail Failure.bad_input("{file}: the text isn't UTF-8")
   layout = series.Layout { column: inquiry.column, labels: inquiry.label, missing: inquiry.missing }

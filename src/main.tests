@@ -1,6 +1,7 @@
 // These tests run the real main on a simulated machine.
 import csv
 import server/scenarios { CommandResult, run_command, write_file }
+import ./scales { Degrees }
 
 fn with_tool(scene: fn()) {
   files: [(Str, [u8])] = [("histories", "# The usual two\n1F/0.1C  # converted\n\n0.1C\n")]
@@ -334,6 +335,46 @@ test "a gap marker that's a stray gets the warning too" with scenarios {
     outcome = run_command("periods - --histories histories", input: "12.2\n".repeat(8) + "-99.9\n")
     expect outcome.stdout.contains("Strays: 1.")
       and outcome.stderr == extremes_warning(1, 9, "-99.9")
+  })
+}
+
+// -90 °C and 60 °C, as each scale writes them.
+table Limits | symbol: Str | coldest: Degrees | hottest: Degrees {
+  celsius    | "C"         | -90              | 60
+  fahrenheit | "F"         | -130             | 140
+  reaumur    | "R"         | -72              | 48
+  kelvin     | "K"         | 183.15           | 333.15
+}
+
+type Offset = Int where -3 <= it <= 3
+type Row = near_coldest(Offset) | near_hottest(Offset) | far_too_hot | declared | impossible
+type Rows = List<Row> where it.size <= 6
+
+test "just the explained values beyond the limits are warned of, on any scale" (
+  limits: Limits,
+  rows: Rows,
+) with scenarios {
+  // An offset is in millionths of a degree, and the history produces only the even ones.
+  var input = "temp\n", beyond = List<(Int, Text)>()
+  for at, row in rows {
+    (cell, is_counted): (Text, Bool) = match row {
+      :near_coldest(offset) => ("{limits.coldest + Degrees.units(offset)}", offset == -2)
+      :near_hottest(offset) => ("{limits.hottest + Degrees.units(offset)}", offset == 2)
+      :far_too_hot => ("9999.00", true)
+      :declared => ("888", false)
+      :impossible => ("-9999", false)
+    }
+
+    input.add("{cell}\n")
+    if is_counted { beyond.push((at + 2, cell)) }
+  }
+
+  command = "{each("periods", "readings")} - -H 0.000002{limits.symbol} --missing 888 {each("", "--column temp")}"
+  expected = beyond.first().map(((line, cell)) => extremes_warning(beyond.size, line, cell)) else ""
+  with_tool(() => {
+    outcome = run_command(command.trim(), input: input)
+    warnings = outcome.stderr.lines().filter(line => line.contains("--missing"))
+    expect outcome.exit_code == 0 and warnings == expected.lines()
   })
 }
 

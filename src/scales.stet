@@ -31,6 +31,16 @@ pub proof fn conversions_are_exact(celsius: Temperature, other: Temperature) {
   claim (Scale.kelvin.ticks(other) == ticks) == (other.units == celsius.units + 273_150_000)
 }
 
+// Below -90 °C or above 60 °C, as each scale writes those.
+pub spec fn is_beyond_weather(value: Degrees, scale: Scale) -> Bool {
+  match scale {
+    :celsius => value < -90 or value > 60
+    :fahrenheit => value < -130 or value > 140
+    :reaumur => value < -72 or value > 48
+    :kelvin => value < 183.15 or value > 333.15
+  }
+}
+
 // How many decimal places it takes to write this number exactly.
 pub fn places_of(degrees: Degrees) -> Int {
   (_, fraction) = degrees.text().without_trailing_zeros().cut('.')
