@@ -30,6 +30,7 @@
 7. Whatever the series and the odds, 1C and 1F/1C tie in every period that lists either, and a value
    that's offered one is offered the other. The same goes for any two histories that give the same
    values and have the same coarsest step, where neither's frequencies count.
+8. No value below -90 °C or above 60 °C is explained without a warning.
 
 ## Other rules
 - Rows are taken in the file's order. Labels are never read as dates, so a gap in time counts for
@@ -49,6 +50,9 @@
 - A blank, NA and NaN are missing values.
 - A value below absolute zero fits no history, so an undeclared -9999 is listed and not explained.
   So is one beyond a million degrees or with a nonzero digit past six decimal places.
+- The limits of -90 °C and 60 °C apply to the archived value, converted exactly, and not to its
+  range. So -130 F and 140 F get no warning. Strays are counted, but missing and unfit values aren't.
+  The warning comes before any output, and changes neither that nor the exit code.
 - `values` includes both ends of its window. Its digits that never appear are those of the window.
 - A step's size is at most 1000, with up to six decimal places.
 - Missing and unfit values are in no period, and speak for no history. A period gets a warning if

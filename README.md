@@ -18,9 +18,14 @@ Both can be repeated. The histories all have to end in the archive's scale.
 
 ## Commands
 The series is a CSV file with a label and a value on each row, or a plain list of values, or `-` for
-standard input. For a wider file, add `--column NAME`. Declare a marker such as -99.9 with
-`--missing`. There's a warning if the header may be a value, or if the commas may be decimal commas,
-and `--column NAME` turns those off. `tmp/detective periods --help` has the rest.
+standard input. For a wider file, add `--column NAME`. There's a warning if the header may be a
+value, or if the commas may be decimal commas, and `--column NAME` turns those off.
+`tmp/detective periods --help` has the rest.
+
+Declare a gap marker such as -99.9 with `--missing`, or it may be explained as weather. If any
+explained value is below -90 °C or above 60 °C, `periods` and `readings` write a warning on standard
+error, with how many there are and the first of them. `--column` doesn't turn that off. A marker
+inside those limits, such as -99 in Fahrenheit, goes unnoticed.
 
 **`periods`** reports the likely periods, and lists the values that don't fit.
 
@@ -110,6 +115,8 @@ Proved, in exact whole-number arithmetic, for every run that finishes:
 - **Ties.** Whatever the series and the odds, `1C` and `1F/1C` tie in every period that lists either,
   and a value that's offered one is offered the other. So do `1F` and `0.5C/1F`, and any two histories
   that give the same values and have the same coarsest step, where neither's frequencies count.
+- **Gap markers.** A line is written on standard error exactly when some explained value is below
+  -90 °C or above 60 °C, besides any other warnings. What that line says is only tested.
 - **`values`.** It writes a line for every value in the window that a history can produce, and for no
   other. Each history's values rise, and each has exactly its readings.
 
@@ -121,7 +128,7 @@ Only tested:
   joined several lines into one row.
 - Which files are accepted, which spellings are numbers or missing values, whether a table's first
   row looks like a header, labels, line numbers and the notation for histories.
-- The options, the warnings and all printing, including the counts of final digits. Generated lists
+- The options, the other warnings and all printing, including the counts of final digits. Generated lists
   go through the whole program, and every line has to come out as it was written.
 - The scores, against measured widths, that frequencies do count for a short pattern, measuring the
   middle half of the values, and that equal odds give equal scores. It's proved that a history pays

@@ -5,9 +5,12 @@ import ./evidence { Odds, must_tie, score_of }
 import ./histories { History, produces }
 import ./periods { Period, are_tied, has_right_fits, is_division, is_unbeaten }
 import ./proposals { Offer, is_honest }
-import ./scales { Scale, Temperature, absolute_zero }
+import ./scales { Scale, Temperature, absolute_zero, is_beyond_weather }
 import ./search { is_plausible, is_problem }
 import ./series { Entry, Flaw }
+
+const coldest_weather = Scale.celsius.ticks(-90)
+const hottest_weather = Scale.celsius.ticks(60)
 
 pub data Caution {
   change_odds: Odds,  // against a change of practice at any one value
@@ -292,6 +295,16 @@ pub fn investigate(entries: [Entry], candidates: Candidates, caution: Caution) -
 
   prove explained.map(each => each.value) == fitting.map(each => each.value)
   Findings { explained, unfit, missing, periods: divided, scores: proof_only(scores) }
+}
+
+// The explained values that are too cold or too hot for weather, and so may be gap markers.
+pub fn Findings.extremes(self, scale: Scale) -> List<Entry> {
+  claim result
+    == @explained.filter(each => is_beyond_weather(each.value, scale)).map(each => each.entry)
+
+  @explained
+    .filter(each => not (coldest_weather <= scale.ticks(each.value) <= hottest_weather))
+    .map(each => each.entry)
 }
 
 // Whatever the series and the odds, two candidates that must tie do so in every period that lists

@@ -95,6 +95,13 @@ fn warn_of_doubts(parsed: series.Series) {
   }
 }
 
+fn warn_of_extremes(extremes: [series.Entry]) {
+  first = extremes.first() else return
+  count: LogLine = "explained values below -90 °C or above 60 °C: {extremes.size}"
+  place: LogLine = "first on line {first.line} ({first.archived})"
+  Log.line("detective: {count}, {place}. Declare any gap marker with --missing")
+}
+
 // Findings come from one place, which gives the warnings.
 claim never uses findings.investigate except [investigate]
 
@@ -118,7 +125,9 @@ fn investigate(file: cli.FileOrDash, inquiry: Inquiry, candidates: Candidates) -
     close_odds: inquiry.close_odds,
   }
 
-  findings.investigate(parsed.entries, candidates, caution)
+  found = findings.investigate(parsed.entries, candidates, caution)
+  warn_of_extremes(found.extremes(candidates.scale))
+  found
 }
 
 fn print(write: fn(fn([u8]) fails io.Error) fails io.Error) {
