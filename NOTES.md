@@ -1,21 +1,7 @@
 # Notes
 
 ## Open questions
-- **What does "fit equally well" mean?** Exact ties are always reported. So is any history that
-  the best one beats by no more than 100 to 1, since so small a lead is no reason to hide it.
-- **Are "the archived digits" a number or a spelling?** They're taken as a number, so 12, 12.0 and
-  12.00 are one value, and so are -0.0 and 0.0. Spreadsheets drop those zeros and signs.
-- **What of a value that fits a candidate, but not its period's?** It's listed as a stray, apart
-  from the values that fit none, and is explained by every candidate that can produce it.
-- **Is a word on the first line a heading or a value?** Nothing tells `temp` from `illegible`. It's
-  taken for a header, and standard error says so unless `--column` or `--label` is given. But a
-  table's first row is taken for one without a word if it has no digit and the next label has, as
-  with `date,temp` over dates. That loses a first row such as `undated,illegible`. Warning on every
-  run would close the gap.
-- **Should `periods` say when a change may not have happened?** It prints the best division, even if
-  one without that change comes close, and a change's leeway doesn't try the periods' other
-  histories. The close divisions are in each value's offer, and under "Also possible".
-- **Should `values` stop at absolute zero?** It doesn't, so it lists -1K, which is unfit in a series.
+None.
 
 ## Rules that must always hold
 1. Every original reading that I'm offered gives my archived value exactly when it's sent through
@@ -33,6 +19,14 @@
 8. No value below -90 °C or above 60 °C is explained without a warning.
 
 ## Other rules
+- Exact ties are always reported. So is whatever comes close, which means within 100 to 1 of the
+  best, unless `--close-odds` gives other odds.
+- Archived digits are compared as numbers, so 12, 12.0 and 12.00 are one value, and so are -0.0 and
+  0.0.
+- A value that fits a candidate, but none of its period's, is a stray. Strays are listed apart from
+  the values that fit none, and are explained by every candidate that can produce them.
+- `periods` prints the best division alone, even if one without a change comes close. Close ones
+  show under "Also possible", and in each value's offer.
 - Rows are taken in the file's order. Labels are never read as dates, so a gap in time counts for
   nothing. Empty lines are skipped. A line of spaces is a row, with one blank cell.
 - The file is UTF-8, separated by commas, semicolons, tabs or bars. With more than one column it
@@ -41,6 +35,9 @@
 - Unless `--column` names it, the values' heading has to look like a name: no missing marker, not
   begun by a number, and with more letters than digits. In a plain list it can't have a digit at
   all, and any other first line is a value.
+- A word on the first line is a header, and standard error says so unless `--column` or `--label` is
+  given. There's no warning if a table's first row has no digit and the next label has, as
+  with `date,temp` or `undated,illegible` above dated rows.
 - A row that quotation marks run over several lines gets a warning. A ditto mark has to be written
   as CSV has it, `""""`, and a lone `"` is refused.
 - A comma separates columns only if no other separator is inside the first line and on all the rest.
@@ -54,6 +51,7 @@
   range. So -130 F and 140 F get no warning. Strays are counted, but missing and unfit values aren't.
   The warning comes before any output, and changes neither that nor the exit code.
 - `values` includes both ends of its window. Its digits that never appear are those of the window.
+  It doesn't stop at absolute zero, so it lists -1K, which is unfit in a series.
 - A step's size is at most 1000, with up to six decimal places.
 - Missing and unfit values are in no period, and speak for no history. A period gets a warning if
   over a tenth of the values in its stretch are unfit.

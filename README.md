@@ -19,8 +19,9 @@ Both can be repeated. The histories all have to end in the archive's scale.
 ## Commands
 The series is a CSV file with a label and a value on each row, or a plain list of values, or `-` for
 standard input. For a wider file, add `--column NAME`. There's a warning if the header may be a
-value, or if the commas may be decimal commas, and `--column NAME` turns those off.
-`tmp/detective periods --help` has the rest.
+value, or if the commas may be decimal commas, and `--column NAME` turns those off. But a first
+row with no digit above dated rows is taken for a header with no warning, even if it's
+`undated,illegible`, so give every table a header. `tmp/detective periods --help` has the rest.
 
 Declare a gap marker such as -99.9 with `--missing`, or it may be explained as weather. If any
 explained value is below -90 °C or above 60 °C, `periods` and `readings` write a warning on standard

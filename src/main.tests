@@ -31,6 +31,12 @@ test "values lists what each history can produce" with scenarios {
   })
 }
 
+test "values doesn't stop at absolute zero" with scenarios {
+  with_tool(() => {
+    expect run_command("values -H 1K --from -1 --to 0").stdout.contains("-1K  from -1K")
+  })
+}
+
 test "histories come from a file too" with scenarios {
   with_tool(() => {
     listing = run_command("values --histories histories").stdout
@@ -391,6 +397,13 @@ test "a header that may be a value is never skipped without a word" with scenari
     expect guessed.stderr == "detective: line 1 was taken for a header, and not a value: {name}\n"
     expect run_command("{command} --column {name}", input: input)
       == CommandResult { stdout: guessed.stdout }
+  })
+}
+
+test "a first row with no digit is a header, if the rows below it are dated" with scenarios {
+  with_tool(() => {
+    outcome = run_command("readings - -H 1C", input: "undated,illegible\n1871-01-01,12\n")
+    expect outcome.stderr == "" and archived_cells(outcome.stdout) == ["12"]
   })
 }
 
