@@ -130,9 +130,7 @@ fn repeats_within(history: History, limit: Int) -> Bool {
     invariant repeats_after(steps[..at], length)
 
     cycle = if step.rounding is :half_even { 2 * step.pitch() } else { step.pitch() }
-    spec before = length
     length = (length / length.gcd(cycle)).checked_mul(cycle) else return false
-    proof longer_pattern_repeats(steps[..at], before, cycle, before.gcd(cycle), length)
   }
 
   prove repeats_after(history.steps(), length)
@@ -227,6 +225,7 @@ pub proof fn whole_degrees_must_tie(spread: Int) {
     spread,
   )
 
+  // Both pairs tie for the same reason.
   finer_step_changes_nothing(fahrenheit, celsius, spread)
   finer_step_changes_nothing(nearest(0.5, :celsius), fahrenheit, spread)
 }

@@ -339,7 +339,6 @@ pub proof fn ties_are_kept(
     ) == row
   }
 
-  prove search.score_alike(found.scores, one, other)
   prove every period in found.periods { are_tied(period, one, other) } by {
     periods.equal_scores_tie(period, found.scores, count, margin, one, other)
   }

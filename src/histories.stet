@@ -154,8 +154,6 @@ pub fn History.origin_of(self, value: Int) -> Origin? {
     position(@observed, first) == value and position(@observed, next - 1) == value
   }
 
-  prove if @later.is_empty() { next == first + 1 }
-
   span = Span { low: @observed.threshold(first), high: @observed.threshold(next) - 1 }
   prove every temperature: Int {
     holds(span, temperature) == (first <= chosen_mark(@observed, temperature) < next)

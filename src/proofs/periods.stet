@@ -148,7 +148,4 @@ pub proof fn equal_scores_tie(
   require has_right_fits(period, scores, count, margin), score_alike(scores, one, other)
   require 0 <= one < count, 0 <= other < count
   claim are_tied(period, one, other)
-
-  prove stretch_total(scores, period.start, period.end, one)
-    == stretch_total(scores, period.start, period.end, other)
 }
