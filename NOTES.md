@@ -4,10 +4,12 @@
 None.
 
 ## Rules that must always hold
-1. Every original reading that I'm offered gives my archived value exactly when it's sent through
-   its history, and no reading that would is left out.
+1. Every reading or sum that I'm offered gives my archived value exactly when it's sent through
+   its history, and none that would is left out.
 2. The range that I'm given for a value holds every temperature that could have been archived as
-   that value, under every history that's offered for it, and is the narrowest that does.
+   that value, under every history that's offered for it, and is the narrowest that does. Under a
+   mean, it holds the true mean, whatever the separate temperatures were. Corrections are taken to
+   be right, so they move it by their total.
 3. If histories fit equally well, I'm told of them all, whatever order I gave them in.
 4. A value that fits no history is listed as I wrote it. No value is changed or dropped.
 5. Every value that fits a history is in exactly one period, and no other division of the series
@@ -17,6 +19,8 @@ None.
    that's offered one is offered the other. The same goes for any two histories that give the same
    values and have the same coarsest step, where neither's frequencies count.
 8. No value below -90 °C or above 60 °C is explained without a warning.
+9. Whatever the series and the odds, a mean ties with the finer step that it imitates, as
+   1F/mean2/0.1C does with 0.5F/0.1C, and a value that's offered one is offered the other.
 
 ## Other rules
 - Exact ties are always reported. So is whatever comes close, which means within 100 to 1 of the
@@ -52,15 +56,23 @@ None.
   The warning comes before any output, and changes neither that nor the exit code.
 - `values` includes both ends of its window. Its digits that never appear are those of the window.
   It doesn't stop at absolute zero, so it lists -1K, which is unfit in a series.
-- A step's size is at most 1000, with up to six decimal places.
+- A step's size is above 0 and at most 1000, with up to six decimal places. So is a correction's,
+  after its one sign. A correction is printed with its sign, and without trailing zeros.
+- A history that breaks a rule is refused with exit code 1, no output, and a message that gives the
+  history and one thing that's wrong with it.
 - Missing and unfit values are in no period, and speak for no history. A period gets a warning if
   over a tenth of the values in its stretch are unfit.
 - Ties are exact unless a step or an odds has two prime factors above 1000. Then a tie may show as
   1.0 to 1 behind.
-- Candidates are sorted by their spelling, and repeats count once.
+- Candidates are sorted by their spelling, and repeats count once. Corrections are never merged or
+  converted, so 1F/+0.9F/0.1C and 1F/+0.5C/0.1C are two candidates, which tie.
 - A value is offered every history that a close division gives it. If one of those can't produce it,
   it's offered every candidate that can.
-- "53.9F to 54.1F" means those two readings and every mark of the first step between them.
+- "53.9F to 54.1F" means those two readings and every mark of the first step between them. A sum is
+  written in the same way, with the first step's decimal places.
 - The final digit is the one in the finest decimal place that any candidate ends with.
 - A history's pattern is as long as the least common multiple of its steps, with a half-even step
   counted at twice its size. A surplus or lack of zeros never counts, so 1C and 1C:truncate tie.
+- For widths, patterns, coarsest steps and ties, a first step and its mean of N are one step of 1/N
+  the size, with no rounding word. So a half-even step isn't doubled before a mean.
+- A correction adds nothing to a pattern's length, and is never the coarsest step.
