@@ -2,16 +2,14 @@
 
 import io
 import ./candidates { Candidates }
-import ./histories { History, Origin, archived, produces, values_are_marks }
+import ./histories { History, Origin, produces, sent_through, values_are_marks }
 import ./notation { history_text, readings_text }
 import ./scales { Degrees, Temperature, with_places }
-import ./steps { position }
 
 // These readings give the value through the history, and no others do.
 spec fn is_origin(origin: Origin, history: History, ticks: Int) -> Bool {
   origin.first_mark <= origin.last_mark and every number: Int {
-    (archived(history, position(history.observed, number)) == ticks)
-      == (origin.first_mark <= number <= origin.last_mark)
+    (sent_through(history, number) == ticks) == (origin.first_mark <= number <= origin.last_mark)
   }
 }
 

@@ -12,6 +12,7 @@ part proofs/evidence
 
 import ./histories { History, Origin, Span, archived, produces }
 import ./scales { Scale }
+import ./stages { Stage }
 import ./steps { Rounding, Step, StepSize, rounded }
 
 const score_unit = 1_000_000.0
@@ -55,11 +56,9 @@ table one_sided(rounding: Rounding, is_negative: Bool) -> Rounding {
   _          | _     => rounding
 }
 
-// Returns the step as it acts on this temperature's side of zero, and applies it.
-fn apply_one_sided(step: Step, edit temperature: Int) -> Step {
-  rounding = one_sided(step.rounding, temperature < step.scale.zero)
-  temperature = step.mark(step.round(temperature))
-  Step { ..step, rounding }
+// Returns the step as it acts on this temperature's side of zero.
+fn on_side_of(step: Step, temperature: Int) -> Step {
+  Step { ..step, rounding: one_sided(step.rounding, temperature < step.scale.zero) }
 }
 
 // An odd tick at either end stands for an open end, so this measures between the even ones.
@@ -71,11 +70,15 @@ fn width(span: Span) -> Int { 2 * (span.high.ceil_div(2) - span.low.floor_div(2)
 fn fair_width(history: History, value: Int, origin: Origin) -> Int {
   claim if history.later.is_empty() { result == history.observed.pitch() }
 
-  var temperature = origin.span.high
-  var seamless = History { observed: apply_one_sided(history.observed, edit temperature) }
-  for step in history.later { seamless.later.push(apply_one_sided(step, edit temperature)) }
+  var temperature = history.observed.mark(origin.last_mark), later = List<Stage>()
+  observed = on_side_of(history.observed, temperature)
+  for stage in history.later {
+    later.push(if stage is :round(step) { :round(on_side_of(step, temperature)) } else { stage })
+    temperature = stage.apply(temperature)
+  }
 
-  same_value = seamless.origin_of(value) else panic("both histories agree on that temperature")
+  seamless = History { observed, later }
+  same_value = seamless.origin_of(value) else panic("both histories agree on that reading")
   width(same_value.span)
 }
 
@@ -216,12 +219,12 @@ pub proof fn whole_degrees_must_tie(spread: Int) {
   spec (celsius, fahrenheit) = (nearest(1, :celsius), nearest(1, :fahrenheit))
   claim must_tie(
     History { observed: celsius },
-    History { observed: fahrenheit, later: [celsius] },
+    History { observed: fahrenheit, later: [:round(celsius)] },
     spread,
   )
   claim must_tie(
     History { observed: fahrenheit },
-    History { observed: nearest(0.5, :celsius), later: [fahrenheit] },
+    History { observed: nearest(0.5, :celsius), later: [:round(fahrenheit)] },
     spread,
   )
 

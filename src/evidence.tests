@@ -1,4 +1,4 @@
-import ./helpers { candidates_of }
+import ./helpers { archive, candidates_of }
 import ./notation { parse_history }
 import ./scales { Degrees, Scale }
 
@@ -40,7 +40,7 @@ fn measured_width(history: History, value: Int) -> Int {
   gap = Scale.celsius.ticks(1) / 720
   var hits = 0
   for point in -1000..1000 {
-    if history.archive(value + point * gap + gap / 2) == value { hits += 1 }
+    if archive(history, value + point * gap + gap / 2) == value { hits += 1 }
   }
 
   hits * gap
@@ -80,7 +80,7 @@ test "roundings that leave the same digits score exactly the same, even at zero"
 }
 
 test "every value that a history produces has a score" (history: History, temperature: i32) {
-  expect scores([history], history.archive(Int(temperature)), 0, each(0, Int.max_value()))
+  expect scores([history], archive(history, Int(temperature)), 0, each(0, Int.max_value()))
     is not none
 }
 
@@ -98,6 +98,17 @@ test "uneven widths never count if their pattern is longer than one Celsius degr
   expect lead("0.15C/0.35C", "0.35C", 0, spread) == "1.000"  // This pattern is 1.05 °C long.
   expect lead("0.5C/1C:half-even", "1C", 26, spread) == "1.000"
   expect lead("0.1C/0.2C:half-even", "0.2C", 26, spread) == "1.500"
+}
+
+test "a correction adds nothing to a pattern, and is never the coarsest step" {
+  expect lead("0.1F/+7C/0.1C", "0.1C", 12.5) == "0.556"
+  expect lead("0.1F/+0.007C/0.1C", "0.1C", 12.2, spread: Scale.celsius.ticks(0.5)) == "1.111"
+  expect lead("0.1F/+7C/0.1C", "0.1C", 12.5, spread: 0) == "1.000"
+}
+
+test "a correction moves the narrow values of a pattern" {
+  expect lead("0.1F/0.1C/-0.3C/0.1C", "0.1C", 12.2) == "0.556"
+  expect lead("0.1F/0.1C/-0.3C/0.1C", "0.1C", 12.5) == "1.111"
 }
 
 expect spread_of([900, 3, 1, 2, -900]) == 2 and spread_of([7]) == 0 and spread_of([]) == 0

@@ -1,7 +1,14 @@
 import ./candidates { Candidates }
+import ./histories { History }
 import ./notation { parse_history }
 
 // Takes histories with spaces between them.
 pub fn candidates_of(text: Str) -> Candidates {
   Candidates(text.words().map(word => parse_history(word)))
+}
+
+// What the archive says of a true temperature, if the history's corrections are right.
+pub fn archive(history: History, truth: Int) -> Int {
+  error = history.later.sum(stage => stage.correction())
+  history.send(history.observed.round(truth - error))
 }

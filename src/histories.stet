@@ -5,12 +5,13 @@
 part proofs/histories
 
 import ./scales { Scale }
+import ./stages { Stage, applied }
 import ./steps { Step, chosen_mark, position, rounded, rounding_keeps_marks, rounding_keeps_order }
 
 pub data History {
-  observed: Step,          // how the observer read the thermometer
-  later: List<Step> = [],  // each conversion or rounding after that, in order
-}
+  observed: Step,           // how the observer read the thermometer
+  later: List<Stage> = [],  // each rounding or correction after that, in order
+} where later.last() is not some(:correct(_))
 
 // The temperatures from `low` to `high`, including both.
 pub data Span { low: Int, high: Int }
@@ -21,22 +22,30 @@ pub data Origin {
   // the marks between them.
   first_mark: Int,
   last_mark: Int,
-  span: Span,  // the true temperatures that would have been read as one of those
+  span: Span,  // the true temperatures that could have been read as one of those
 }
 
-spec fn after_steps(steps: [Step], temperature: Int) -> Int {
+spec fn after_stages(stages: [Stage], temperature: Int) -> Int {
   opaque
-  first = steps.first() else return temperature
-  after_steps(steps[1..], rounded(first, temperature))
+  first = stages.first() else return temperature
+  after_stages(stages[1..], applied(first, temperature))
 }
 
-// What it means to send a temperature, or an original reading, through a history.
+// What it means to send the original reading with this number through a history.
+pub spec fn sent_through(history: History, number: Int) -> Int {
+  after_stages(history.later, position(history.observed, number))
+}
+
+// Corrections are taken to be right, so this is how far the thermometer stood below the truth.
+spec fn total_correction(history: History) -> Int { history.later.sum(stage => stage.correction()) }
+
+// What the archive says of a true temperature.
 pub spec fn archived(history: History, temperature: Int) -> Int {
-  after_steps(history.later, rounded(history.observed, temperature))
+  sent_through(history, chosen_mark(history.observed, temperature - total_correction(history)))
 }
 
 pub spec fn produces(history: History, value: Int) -> Bool {
-  any temperature: Int { archived(history, temperature) == value }
+  any number: Int { sent_through(history, number) == value }
 }
 
 pub spec fn holds(span: Span, temperature: Int) -> Bool { span.low <= temperature <= span.high }
@@ -45,49 +54,55 @@ pub spec fn holds(span: Span, temperature: Int) -> Bool { span.low <= temperatur
 pub proof fn values_are_marks(history: History, value: Int) {
   require produces(history, value)
 
-  spec last = history.later.last() else history.observed
+  spec last = history.last_step()
   claim rounded(last, value) == value
 
-  prove every temperature: Int {
-    rounded(last, archived(history, temperature)) == archived(history, temperature)
+  prove every number: Int {
+    rounded(last, sent_through(history, number)) == sent_through(history, number)
   } by {
-    steps_end_on_a_mark(history.observed, history.later, temperature)
+    rounding_keeps_marks(last, number)
+    stages_end_on_a_mark(history.later, last, position(history.observed, number))
   }
 }
 
 // The scale that the history leaves its values in.
 pub fn History.archive_scale(self) -> Scale { @last_step().scale }
 
-pub fn History.steps(self) -> List<Step> { [@observed] + @later }
+// The steps that round.
+pub fn History.steps(self) -> List<Step> { [@observed] + @later.filter_map(stage => stage.step()) }
 
-pub fn History.last_step(self) -> Step { @later.last() else @observed }
+pub fn History.last_step(self) -> Step {
+  if @later.last() is some(:round(step)) { step } else { @observed }
+}
 
-// Sends a temperature through the history.
-pub fn History.archive(self, temperature: Int) -> Int {
-  claim result == archived(self, temperature)
+// Sends the reading with this number through the history.
+pub fn History.send(self, number: Int) -> Int {
+  claim result == sent_through(self, number)
 
-  var value = @observed.mark(@observed.round(temperature))
-  for at, step in @later {
-    invariant after_steps(@later[at..], value) == archived(self, temperature)
+  var value = @observed.mark(number)
+  for at, stage in @later {
+    invariant after_stages(@later[at..], value) == sent_through(self, number)
 
-    value = step.mark(step.round(value))
+    value = stage.apply(value)
   }
 
   value
 }
 
-// The coldest temperature that the steps turn into `target` or something warmer.
-fn coldest_reaching(steps: [Step], target: Int) -> Int {
-  claim after_steps(steps, result - 1) < target <= after_steps(steps, result)
+// The coldest temperature that the stages turn into `target` or something warmer.
+fn coldest_reaching(stages: [Stage], target: Int) -> Int {
+  claim after_stages(stages, result - 1) < target <= after_stages(stages, result)
 
   var coldest = target
-  for at, step in reverse steps {
-    // `coldest` is already the answer for the steps that have been undone.
-    invariant after_steps(steps[at..], coldest - 1) < target <= after_steps(steps[at..], coldest)
+  for at, stage in reverse stages {
+    // `coldest` is already the answer for the stages that have been undone.
+    invariant after_stages(stages[at..], coldest - 1)
+      < target
+      <= after_stages(stages[at..], coldest)
 
-    before = step.coldest_reaching(coldest)
-    proof steps_keep_order(steps[at + 1..], rounded(step, before - 1), coldest - 1)
-    proof steps_keep_order(steps[at + 1..], coldest, rounded(step, before))
+    before = stage.coldest_reaching(coldest)
+    proof stages_keep_order(stages[at + 1..], applied(stage, before - 1), coldest - 1)
+    proof stages_keep_order(stages[at + 1..], coldest, applied(stage, before))
     coldest = before
   }
 
@@ -96,8 +111,7 @@ fn coldest_reaching(steps: [Step], target: Int) -> Int {
 
 // Whether `number` is the first mark whose reading is archived as `target` or something warmer.
 spec fn is_first_reaching(history: History, target: Int, number: Int) -> Bool {
-  after_steps(history.later, position(history.observed, number - 1)) < target
-    and target <= after_steps(history.later, position(history.observed, number))
+  sent_through(history, number - 1) < target <= sent_through(history, number)
 }
 
 fn History.first_mark_reaching(self, target: Int) -> Int {
@@ -105,8 +119,8 @@ fn History.first_mark_reaching(self, target: Int) -> Int {
 
   coldest = coldest_reaching(@later, target)
   first = @observed.mark_from(coldest)
-  proof steps_keep_order(@later, position(@observed, first - 1), coldest - 1)
-  proof steps_keep_order(@later, coldest, position(@observed, first))
+  proof stages_keep_order(@later, position(@observed, first - 1), coldest - 1)
+  proof stages_keep_order(@later, coldest, position(@observed, first))
   first
 }
 
@@ -114,7 +128,7 @@ fn History.first_mark_reaching(self, target: Int) -> Int {
 pub fn History.origin_of(self, value: Int) -> Origin? {
   // The readings that are offered reproduce the value, and no others do.
   claim every number: Int {
-    (archived(self, position(@observed, number)) == value)
+    (sent_through(self, number) == value)
       == (result is some(origin) and origin.first_mark <= number <= origin.last_mark)
   }
 
@@ -136,16 +150,11 @@ pub fn History.origin_of(self, value: Int) -> Origin? {
 
   first = @first_mark_reaching(value)
   next = @first_mark_reaching(value + 1)
-  prove every temperature: Int {
-    (archived(self, temperature) == value) == (first <= chosen_mark(@observed, temperature) < next)
-  } by {
-    only_later_marks_reach(self, value, first, chosen_mark(@observed, temperature))
-  }
-
   prove every number: Int {
-    (archived(self, position(@observed, number)) == value) == (first <= number < next)
+    (sent_through(self, number) == value) == (first <= number < next)
   } by {
-    rounding_keeps_marks(@observed, number)
+    only_later_marks_reach(self, value, first, number)
+    only_later_marks_reach(self, value + 1, next, number)
   }
 
   if first >= next { return none }
@@ -154,32 +163,33 @@ pub fn History.origin_of(self, value: Int) -> Origin? {
     position(@observed, first) == value and position(@observed, next - 1) == value
   }
 
-  span = Span { low: @observed.threshold(first), high: @observed.threshold(next) - 1 }
+  shown = Span { low: @observed.threshold(first), high: @observed.threshold(next) - 1 }
   prove every temperature: Int {
-    holds(span, temperature) == (first <= chosen_mark(@observed, temperature) < next)
+    holds(shown, temperature) == (first <= chosen_mark(@observed, temperature) < next)
   } by {
-    rounding_keeps_order(@observed, span.low, temperature)
-    rounding_keeps_order(@observed, temperature, span.low - 1)
-    rounding_keeps_order(@observed, temperature, span.high)
-    rounding_keeps_order(@observed, span.high + 1, temperature)
+    rounding_keeps_order(@observed, shown.low, temperature)
+    rounding_keeps_order(@observed, temperature, shown.low - 1)
+    rounding_keeps_order(@observed, temperature, shown.high)
+    rounding_keeps_order(@observed, shown.high + 1, temperature)
   }
 
+  correction = @later.sum(stage => stage.correction())
+  span = Span { low: shown.low + correction, high: shown.high + correction }
   Origin { first_mark: first, last_mark: next - 1, span }
 }
 
 // The coldest value at or above `lowest` that the history can produce.
 pub fn History.next_value(self, lowest: Int) -> Int {
   claim result >= lowest and produces(self, result)
-  claim every temperature: Int { not (lowest <= archived(self, temperature) < result) }
+  claim every number: Int { not (lowest <= sent_through(self, number) < result) }
 
   first = @first_mark_reaching(lowest)
-  proof rounding_keeps_marks(@observed, first)
-  prove every temperature: Int {
-    not (lowest <= archived(self, temperature) < after_steps(@later, position(@observed, first)))
+  prove every number: Int {
+    not (lowest <= sent_through(self, number) < sent_through(self, first))
   } by {
-    only_later_marks_reach(self, lowest, first, chosen_mark(@observed, temperature))
-    steps_keep_order(@later, position(@observed, first), rounded(@observed, temperature))
+    only_later_marks_reach(self, lowest, first, number)
+    stages_keep_order(@later, position(@observed, first), position(@observed, number))
   }
 
-  @archive(@observed.mark(first))
+  @send(first)
 }

@@ -1,7 +1,12 @@
+import ./notation { parse_history }
 import ./scales { Degrees }
 
 const tenths = Step { scale: :celsius, size: 0.1 }
-const fahrenheit = History { observed: Step { scale: :fahrenheit, size: 1 }, later: [tenths] }
+
+const fahrenheit = History {
+  observed: Step { scale: :fahrenheit, size: 1 },
+  later: [:round(tenths)],
+}
 
 fn celsius(degrees: Degrees) -> Int { Scale.celsius.ticks(degrees) }
 
@@ -18,10 +23,16 @@ test "whole Fahrenheit degrees never give Celsius tenths that end in 5" {
 }
 
 test "a finer first step leaves several readings behind one value" {
-  history = History { observed: Step { scale: :fahrenheit, size: 0.1 }, later: [tenths] }
+  history = History { observed: Step { scale: :fahrenheit, size: 0.1 }, later: [:round(tenths)] }
   expect history.origin_of(celsius(12.2)) is some(Origin { first_mark: 539, last_mark: 540, .. })
 }
 
 test "a value with a digit that the history doesn't print is not rounded to fit" {
   expect History { observed: tenths }.origin_of(celsius(12.200001)) is none
+}
+
+test "a correction on any scale moves the range, and leaves the reading as it was written" {
+  history = parse_history("1F/{each("+0.9F", "+0.5C", "+0.5K", "+0.4R", "+1C/-0.9F")}/0.1C")
+  span = Span { low: Scale.fahrenheit.ticks(54.4), high: Scale.fahrenheit.ticks(55.4) - 1 }
+  expect history.origin_of(celsius(12.7)) == Origin { first_mark: 54, last_mark: 54, span }
 }

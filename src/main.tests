@@ -544,3 +544,48 @@ test "periods reports the example's three practices, and lists what doesn't fit"
     expect run_command("periods station --histories common") == CommandResult { stdout }
   })
 }
+
+test "corrections move the range, and not the reading" with scenarios {
+  stdout = """
+    line,label,archived,status,period,low,high,outer_low,outer_high,readings
+    1,,12.5,fits,1,12.200,12.778,12.200,12.778,54F by 1F/+0.5F/0.1C | 55F by 1F/0.1C/-0.3C/0.1C
+    2,,-0.3,fits,1,-0.578,0.000,-0.578,0.000,31F by 1F/+0.5F/0.1C | 32F by 1F/0.1C/-0.3C/0.1C
+    3,,10.3,fits,1,9.977,10.556,9.977,10.556,50F by 1F/+0.5F/0.1C | 51F by 1F/0.1C/-0.3C/0.1C
+
+    """
+  command = "readings - -H 1F/0.1C/-0.30C/0.1C -H 1F/+0.5F/0.1C"
+  with_tool(() => {
+    expect run_command(command, input: "12.5\n-0.3\n10.3\n") == CommandResult { stdout }
+  })
+}
+
+test "a correction that begins partway is a change of practice" with scenarios {
+  stdout = """
+    Values that fit their period: 8. Strays: 0. Fit no history: 0. Missing: 0.
+
+    Period 1: line 1 to line 4, 4 values
+      1F/0.1C  best  can produce 4 of the values
+      Final digit  0  1  2  3  4  5  6  7  8  9
+      Times seen   0  1  1  1  0  0  0  0  1  0
+      Never seen: 0 4 5 6 7 9
+
+    Period 2: line 5 to line 8, 4 values
+      1F/0.1C/-0.3C/0.1C  best  can produce 4 of the values
+      Final digit  0  1  2  3  4  5  6  7  8  9
+      Times seen   1  0  0  0  0  1  0  0  1  1
+      Never seen: 1 2 3 4 6 7
+
+    """
+  command = "periods - -H 1F/0.1C -H 1F/0.1C/-0.3C/0.1C"
+  with_tool(() => {
+    expect run_command(command, input: "12.2\n12.8\n13.3\n11.1\n12.5\n13.0\n11.9\n10.8\n")
+      == CommandResult { stdout }
+  })
+}
+
+test "a history that ends in a correction is refused" with scenarios {
+  with_tool(() => {
+    expect run_command("readings - -H 0.1C -H 1F/0.1C/+0.3C", input: "12.2\n")
+      == refusal("--history: \"1F/0.1C/+0.3C\": a history has to end with a step that rounds")
+  })
+}

@@ -3,20 +3,30 @@
 
 import ./histories { History, Origin }
 import ./scales { Degrees, Scale, places_of, with_places }
+import ./stages { Amount, Correction, Stage }
 import ./steps { Rounding, Step, StepSize }
 
-pub table Mistake | message: LogLine {
-  no_scale        | "each step is a size and then C, F, R or K, as in 1F/0.1C"
-  bad_size        | "a step's size is above 0 and at most 1000, with up to six decimal places"
-  bad_rounding    | "the roundings are half-away, half-up, half-down, half-even, truncate, floor and ceiling"
+pub table Mistake    | message: LogLine {
+  no_scale           | "each step is a size and then C, F, R or K, as in 1F/0.1C"
+  bad_size           | "a step's size is above 0 and at most 1000, with up to six decimal places"
+  bad_rounding       | "the roundings are half-away, half-up, half-down, half-even, truncate, floor and ceiling"
+  bad_amount         | "a correction is + or - and then a number above 0 and at most 1000, with up to six decimal places"
+  rounded_correction | "a correction rounds nothing, so it takes no rounding word"
+  bad_start          | "a history has to begin with a step that rounds"
+  bad_end            | "a history has to end with a step that rounds"
 }
 
 fn rounding_word(rounding: Rounding) -> Text { rounding.name.replace("_", "-") }
 
+// Splits a text such as "0.1C". The number is none if it can't be read.
+fn parse_degrees(text: Str) -> (Degrees?, Scale) {
+  scale = Scale.all.first_where(each => text.ends_with(each.symbol)) else fail Mistake.no_scale
+  (Degrees.read(text.trim_suffix(scale.symbol).trim()), scale)
+}
+
 fn parse_step(text: Str) -> Step {
-  (amount, word) = text.trim().cut(':')
-  scale = Scale.all.first_where(each => amount.ends_with(each.symbol)) else fail Mistake.no_scale
-  degrees = Degrees.read(amount.trim_suffix(scale.symbol).trim()) else fail Mistake.bad_size
+  (amount, word) = text.cut(':')
+  (some(degrees), scale) = parse_degrees(amount) else fail Mistake.bad_size
   size = StepSize.of(degrees) else fail Mistake.bad_size
   named = word else return Step { scale, size }
   rounding =
@@ -24,14 +34,27 @@ fn parse_step(text: Str) -> Step {
   Step { scale, size, rounding }
 }
 
-pub fn parse_history(text: Str) -> History {
-  (first, rest) = text.cut('/')
-  var history = History { observed: parse_step(first) }
-  if rest is some(later) {
-    for step in later.split('/') { history.later.push(parse_step(step)) }
-  }
+fn parse_correction(text: Str) -> Correction {
+  if text.has(':') { fail Mistake.rounded_correction }
 
-  history
+  (some(degrees), scale) = parse_degrees(text) else fail Mistake.bad_amount
+  amount = Amount.of(degrees) else fail Mistake.bad_amount
+  Correction { scale, amount }
+}
+
+fn parse_stage(text: Str) -> Stage {
+  if text.get(0) is some('+' | '-') { return :correct(parse_correction(text)) }
+
+  :round(parse_step(text))
+}
+
+pub fn parse_history(text: Str) -> History {
+  parts = text.split('/').map(part => part.trim())
+  :round(observed) = parse_stage(parts[0]) else fail Mistake.bad_start
+  later = parts[1..].map(part => parse_stage(part))
+  if later.last() is some(:correct(_)) { fail Mistake.bad_end }
+
+  History { observed, later }
 }
 
 fn step_text(step: Step) -> Text {
@@ -39,8 +62,21 @@ fn step_text(step: Step) -> Text {
   if step.rounding is :half_away { amount } else { "{amount}:{rounding_word(step.rounding)}" }
 }
 
+fn stage_text(stage: Stage) -> Text {
+  match stage {
+    :round(step) => step_text(step)
+    :correct(Correction { scale, amount }) => {
+      sign = if amount > 0 { "+" } else { "" }
+      "{sign}{with_places(amount, 0)}{scale.symbol}"
+    }
+  }
+}
+
 pub fn history_text(history: History) -> Text {
-  history.steps().map(step => step_text(step)).join("/")
+  var text = step_text(history.observed)
+  for stage in history.later { text.add("/{stage_text(stage)}") }
+
+  text
 }
 
 fn reading_text(step: Step, number: Int) -> Text {

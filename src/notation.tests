@@ -1,7 +1,7 @@
 test "a history is read step by step, with spaces or without" {
   expect parse_history(each("1F/0.1C:half-even", " 1.0 F / .1C:half-even ")) == History {
     observed: Step { scale: :fahrenheit, size: 1 },
-    later: [Step { scale: :celsius, size: 0.1, rounding: :half_even }],
+    later: [:round(Step { scale: :celsius, size: 0.1, rounding: :half_even })],
   }
 }
 
@@ -11,8 +11,25 @@ test "what's written reads back" (history: History) {
 
 test "mistakes are refused" {
   expect parse_history(each("", "1", "1X", "1F/", "1/2F")) fails :no_scale
-  expect parse_history(each("F", "0C", "-1C", "1001C", "0.0000001C", "1F,0.1C")) fails :bad_size
+  expect parse_history(each("F", "0C", "1001C", "0.0000001C", "1F,0.1C")) fails :bad_size
   expect parse_history(each("1C:", "1C:nearest", "1C:floor:floor")) fails :bad_rounding
+}
+
+test "a correction is written with its sign, and without trailing zeros" {
+  expect history_text(parse_history("1F/ +.50 F /0.1C/-1000.0K/+0.000001R/1C"))
+    == "1F/+0.5F/0.1C/-1000K/+0.000001R/1C"
+}
+
+test "mistakes in corrections are refused" {
+  amount = each("+", "+0", "-0.0", "+1000.1", "-1001", "+0.0000001", "+-1", "-+1", "--1", "++1")
+  expect parse_history("1F/{amount}F/0.1C") fails :bad_amount
+  expect parse_history("1F/+0.5/0.1C") fails :no_scale
+  expect parse_history("1F/+0.5F:half-away/0.1C") fails :rounded_correction
+}
+
+test "a history begins and ends with a step that rounds" {
+  expect parse_history(each("-1C", "+0.1C", "+0.5F/1F/0.1C")) fails :bad_start
+  expect parse_history(each("1F/+0.1C", "1F/0.1C/-0.3C")) fails :bad_end
 }
 
 test "readings are written with their step's decimal places" {

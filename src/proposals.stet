@@ -1,8 +1,7 @@
 // What's offered for one archived value: its possible original readings, and its ranges.
 // Temperatures are in ticks, and a history is known by its place in the list of candidates.
 
-import ./histories { History, Origin, Span, archived, holds, produces }
-import ./steps { position }
+import ./histories { History, Origin, Span, archived, holds, produces, sent_through }
 
 pub data Proposal { history: Int, origin: Origin }
 
@@ -21,8 +20,7 @@ pub spec fn is_exact(proposal: Proposal, histories: [History], value: Int) -> Bo
   0 <= proposal.history < histories.size
     and proposal.origin.first_mark <= proposal.origin.last_mark
     and every number: Int {
-      (archived(histories[proposal.history], position(histories[proposal.history].observed, number))
-          == value)
+      (sent_through(histories[proposal.history], number) == value)
         == (proposal.origin.first_mark <= number <= proposal.origin.last_mark)
     }
 }

@@ -6,7 +6,7 @@ proof fn finer_step_changes_nothing(fine: Step, coarse: Step, spread: Int) {
     or (fine == nearest(0.5, :celsius) and coarse == nearest(1, :fahrenheit))
 
   spec direct = History { observed: coarse }
-  spec converted = History { observed: fine, later: [coarse] }
+  spec converted = History { observed: fine, later: [:round(coarse)] }
   claim must_tie(direct, converted, spread)
 
   prove every temperature: Int {

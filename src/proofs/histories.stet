@@ -1,27 +1,26 @@
 part of histories
 
-proof fn steps_keep_order(steps: [Step], colder: Int, warmer: Int) {
-  claim if colder <= warmer { after_steps(steps, colder) <= after_steps(steps, warmer) }
+proof fn stages_keep_order(stages: [Stage], colder: Int, warmer: Int) {
+  claim if colder <= warmer { after_stages(stages, colder) <= after_stages(stages, warmer) }
 
-  first = steps.first() else return
-  steps_keep_order(steps[1..], rounded(first, colder), rounded(first, warmer))
+  first = stages.first() else return
+  stages_keep_order(stages[1..], applied(first, colder), applied(first, warmer))
 }
 
 proof fn only_later_marks_reach(history: History, target: Int, first: Int, number: Int) {
   require is_first_reaching(history, target, first)
-  claim (number >= first)
-    == (after_steps(history.later, position(history.observed, number)) >= target)
+  claim (number >= first) == (sent_through(history, number) >= target)
 
   step = history.observed
-  steps_keep_order(history.later, position(step, first), position(step, number))
-  steps_keep_order(history.later, position(step, number), position(step, first - 1))
+  stages_keep_order(history.later, position(step, first), position(step, number))
+  stages_keep_order(history.later, position(step, number), position(step, first - 1))
 }
 
-proof fn steps_end_on_a_mark(first: Step, later: [Step], temperature: Int) {
-  spec value = after_steps(later, rounded(first, temperature))
-  claim rounded(later.last() else first, value) == value
+proof fn stages_end_on_a_mark(stages: [Stage], last: Step, temperature: Int) {
+  spec value = after_stages(stages, temperature)
+  claim if stages.last() == :round(last) { rounded(last, value) == value }
 
-  rounding_keeps_marks(first, chosen_mark(first, temperature))
-  second = later.first() else return
-  steps_end_on_a_mark(second, later[1..], rounded(first, temperature))
+  rounding_keeps_marks(last, chosen_mark(last, temperature))
+  first = stages.first() else return
+  stages_end_on_a_mark(stages[1..], last, applied(first, temperature))
 }
