@@ -21,6 +21,24 @@ pub table Scale | symbol: Str | ticks_per_millionth: Int | zero: Int {
 
 pub fn Scale.ticks(self, degrees: Degrees) -> Int { @zero + degrees.units * @ticks_per_millionth }
 
+// The tick that stands for `total / parts` ticks: that number itself if it's an even tick, and
+// otherwise the odd one between the even ticks on either side.
+pub spec fn tick_of(total: Int, parts: Int) -> Int {
+  opaque
+  if parts <= 0 { return 0 }
+
+  below = 2 * total.floor_div(2 * parts)
+  if below * parts == total { below } else { below + 1 }
+}
+
+// Every step rounds the result just as it would the exact fraction.
+pub fn divide_ticks(total: Int, parts: Int) -> Int {
+  require parts > 0
+  claim result == tick_of(total, parts)
+
+  if parts == 1 { total } else { total.floor_div(2 * parts) + total.ceil_div(2 * parts) }
+}
+
 // Two numbers are the same count of ticks exactly when the textbook formula converts one to the
 // other.
 pub proof fn conversions_are_exact(celsius: Temperature, other: Temperature) {
