@@ -8,8 +8,8 @@ import ./scales { Degrees, Temperature, with_places }
 
 // These readings give the value through the history, and no others do.
 spec fn is_origin(origin: Origin, history: History, ticks: Int) -> Bool {
-  origin.first_mark <= origin.last_mark and every number: Int {
-    (sent_through(history, number) == ticks) == (origin.first_mark <= number <= origin.last_mark)
+  origin.first_sum <= origin.last_sum and every sum: Int {
+    (sent_through(history, sum) == ticks) == (origin.first_sum <= sum <= origin.last_sum)
   }
 }
 

@@ -3,17 +3,20 @@
 // Over a degree or so, the weather favors no temperature above its neighbor. So the chance of a
 // value is in proportion to the width of the range of temperatures that lead to it. Whole
 // Fahrenheit degrees reach only 18 in 100 of the Celsius tenths, but each of those from 5.6 times
-// the width.
+// the width. A step and its mean of N count as one step of 1/N the size, so that history's widths
+// are measured in Nths of a tick.
 //
 // A score is the logarithm of such a chance, in millionths. It's a whole number so that sums don't
 // depend on their order, and equal fits come out exactly equal.
 
 part proofs/evidence
 
-import ./histories { History, Origin, Span, archived, produces }
+import ./fractions { lowest_terms }
+import ./histories { History, Origin, produces, sent_through }
+import ./observations { Observation }
 import ./scales { Scale }
 import ./stages { Stage }
-import ./steps { Rounding, Step, StepSize, rounded }
+import ./steps { Rounding, Step, StepSize, chosen_mark, position, rounded }
 
 const score_unit = 1_000_000.0
 
@@ -61,41 +64,51 @@ fn on_side_of(step: Step, temperature: Int) -> Step {
   Step { ..step, rounding: one_sided(step.rounding, temperature < step.scale.zero) }
 }
 
-// An odd tick at either end stands for an open end, so this measures between the even ones.
-fn width(span: Span) -> Int { 2 * (span.high.ceil_div(2) - span.low.floor_div(2)) }
+// Returns the stages as they act on this temperature, each on the side of zero where it finds it.
+fn without_seams(stages: [Stage], start: Int) -> List<Stage> {
+  var temperature = start, seamless = List<Stage>()
+  for stage in stages {
+    seamless.push(if stage is :round(step) { :round(on_side_of(step, temperature)) } else { stage })
+    temperature = stage.apply(temperature)
+  }
+
+  seamless
+}
 
 // A rounding that's mirrored at zero has a seam there: truncation gives 0 twice the usual width.
 // Counting that would let every 0 speak for truncation, with no value ever speaking against it. So
 // this measures the width that the value would have if there were no seam.
 fn fair_width(history: History, value: Int, origin: Origin) -> Int {
-  claim if history.later.is_empty() { result == history.observed.pitch() }
+  claim if history.later.is_empty() { result == history.observed.step.pitch() }
 
-  var temperature = history.observed.mark(origin.last_mark), later = List<Stage>()
-  observed = on_side_of(history.observed, temperature)
-  for stage in history.later {
-    later.push(if stage is :round(step) { :round(on_side_of(step, temperature)) } else { stage })
-    temperature = stage.apply(temperature)
-  }
-
-  seamless = History { observed, later }
-  same_value = seamless.origin_of(value) else panic("both histories agree on that reading")
-  width(same_value.span)
+  later = without_seams(history.later, history.observed.mean(origin.last_sum))
+  seamless = History { observed: history.observed, later }
+  same_value = seamless.origin_of(value) else panic("both histories agree on that sum")
+  (same_value.last_sum - same_value.first_sum + 1) * history.observed.step.pitch()
 }
 
 spec fn cycle_of(step: Step) -> Int {
   if step.rounding is :half_even { 2 * step.pitch() } else { step.pitch() }
 }
 
+spec fn stages_repeat_after(stages: [Stage], length: Int) -> Bool {
+  length > 0 and every stage in stages {
+    if stage is :round(step) { length % cycle_of(step) == 0 }
+  }
+}
+
 // Every step rounds in the same way again, `length` ticks further on.
-spec fn repeats_after(steps: [Step], length: Int) -> Bool {
-  length > 0 and every step in steps { length % cycle_of(step) == 0 }
+spec fn repeats_after(history: History, length: Int) -> Bool {
+  Observation { step, count } = history.observed
+  first_cycle = if count == 1 { cycle_of(step) } else { step.pitch() }
+  (length * count) % first_cycle == 0 and stages_repeat_after(history.later, length)
 }
 
 // How often a value appears counts for a history only if its pattern repeats within 1 °C, and the
 // series spans it.
 spec fn frequencies_count(history: History, spread: Int) -> Bool {
   any length: Int {
-    repeats_after(history.steps(), length) and length <= Scale.celsius.ticks(1) and length <= spread
+    repeats_after(history, length) and length <= Scale.celsius.ticks(1) and length <= spread
   }
 }
 
@@ -104,9 +117,24 @@ spec fn favors_no_value(history: History, spread: Int) -> Bool {
   history.later.is_empty() or not frequencies_count(history, spread)
 }
 
-spec fn is_coarsest(pitch: Int, history: History) -> Bool {
-  every step in history.steps() { step.pitch() <= pitch }
-    and any step in history.steps() { step.pitch() == pitch }
+spec fn is_coarsest(width: Int, history: History) -> Bool {
+  Observation { step: first, count } = history.observed
+  first.pitch() <= width
+    and every stage in history.later {
+      if stage is :round(step) { step.pitch() * count <= width }
+    }
+    and (first.pitch() == width
+      or any stage in history.later { stage is :round(step) and step.pitch() * count == width })
+}
+
+spec fn are_equally_coarse(first: History, second: History) -> Bool {
+  any one: Int {
+    any other: Int {
+      is_coarsest(one, first)
+        and is_coarsest(other, second)
+        and one * second.observed.count == other * first.observed.count
+    }
+  }
 }
 
 // The two histories give the same values and have the same coarsest step, and neither favors a
@@ -114,30 +142,53 @@ spec fn is_coarsest(pitch: Int, history: History) -> Bool {
 pub spec fn must_tie(first: History, second: History, spread: Int) -> Bool {
   opaque
   every value: Int { produces(first, value) == produces(second, value) }
-    and any step in first.steps() {
-      is_coarsest(step.pitch(), first) and is_coarsest(step.pitch(), second)
-    }
+    and are_equally_coarse(first, second)
     and favors_no_value(first, spread)
     and favors_no_value(second, spread)
+}
+
+fn cycle_length(step: Step) -> Int {
+  if step.rounding is :half_even { 2 * step.pitch() } else { step.pitch() }
+}
+
+// The fewest whole ticks after which the first step repeats, or the finer one that its mean makes.
+fn first_cycle_length(observed: Observation) -> Int {
+  if observed.count == 1 { return cycle_length(observed.step) }
+
+  lowest_terms(observed.step.pitch(), observed.count).0
+}
+
+// Returns none if the length is too large for an Int.
+fn pattern_length(first_cycle: Int, stages: [Stage]) -> Int? {
+  var length = first_cycle
+  for stage in stages {
+    :round(step) = stage else continue
+    cycle = cycle_length(step)
+    length = try length.checked_mul(cycle / length.gcd(cycle))
+  }
+
+  length
 }
 
 // Whether the history's pattern of wider and narrower values repeats within `limit` ticks.
 fn repeats_within(history: History, limit: Int) -> Bool {
   claim if result {
-    any length: Int { repeats_after(history.steps(), length) and length <= limit }
+    any length: Int { repeats_after(history, length) and length <= limit }
   }
 
-  var length = 1
-  steps = history.steps()
-  for at, step in steps {
-    invariant repeats_after(steps[..at], length)
-
-    cycle = if step.rounding is :half_even { 2 * step.pitch() } else { step.pitch() }
-    length = (length / length.gcd(cycle)).checked_mul(cycle) else return false
-  }
-
-  prove repeats_after(history.steps(), length)
+  length = pattern_length(first_cycle_length(history.observed), history.later) else return false
   length <= limit
+}
+
+fn coarsest_width(history: History) -> Int {
+  claim is_coarsest(result, history)
+
+  var width = history.observed.step.pitch()
+  for stage in history.later {
+    if stage is :round(step) { width = max(width, step.pitch() * history.observed.count) }
+  }
+
+  width
 }
 
 // The weather can favor one degree over the next, so a longer pattern could be the climate's.
@@ -153,7 +204,15 @@ fn trusted_width(history: History, value: Int, origin: Origin, spread: Int) -> I
     return fair_width(history, value, origin)
   }
 
-  history.steps().map(step => step.pitch()).max() else panic("a history has a first step")
+  coarsest_width(history)
+}
+
+// Returns none if the history can't produce the value.
+fn fit_of(history: History, value: Int, spread: Int) -> Int? {
+  origin = try history.origin_of(value)
+  (ticks, parts) =
+    lowest_terms(trusted_width(history, value, origin, spread), history.observed.count)
+  score_of(ticks) - score_of(parts)
 }
 
 // The distance between the quartiles, which a few wild values can't stretch.
@@ -191,10 +250,7 @@ pub fn scores(histories: [History], value: Int, stray_cost: Int, spread: Int) ->
     }
   }
 
-  fits = histories.map(history => {
-    history.origin_of(value).map(origin => score_of(trusted_width(history, value, origin, spread)))
-  })
-
+  fits = histories.map(history => fit_of(history, value, spread))
   prove every at, history in histories { (fits[at] is not none) == produces(history, value) }
 
   prove every one, first in histories {
@@ -218,13 +274,13 @@ spec fn nearest(size: StepSize, scale: Scale) -> Step { Step { scale, size } }
 pub proof fn whole_degrees_must_tie(spread: Int) {
   spec (celsius, fahrenheit) = (nearest(1, :celsius), nearest(1, :fahrenheit))
   claim must_tie(
-    History { observed: celsius },
-    History { observed: fahrenheit, later: [:round(celsius)] },
+    History { observed: Observation { step: celsius } },
+    History { observed: Observation { step: fahrenheit }, later: [:round(celsius)] },
     spread,
   )
   claim must_tie(
-    History { observed: fahrenheit },
-    History { observed: nearest(0.5, :celsius), later: [:round(fahrenheit)] },
+    History { observed: Observation { step: fahrenheit } },
+    History { observed: Observation { step: nearest(0.5, :celsius) }, later: [:round(fahrenheit)] },
     spread,
   )
 

@@ -40,7 +40,7 @@ fn measured_width(history: History, value: Int) -> Int {
   gap = Scale.celsius.ticks(1) / 720
   var hits = 0
   for point in -1000..1000 {
-    if archive(history, value + point * gap + gap / 2) == value { hits += 1 }
+    if archive(history, [value + point * gap + gap / 2]) == value { hits += 1 }
   }
 
   hits * gap
@@ -80,8 +80,8 @@ test "roundings that leave the same digits score exactly the same, even at zero"
 }
 
 test "every value that a history produces has a score" (history: History, temperature: i32) {
-  expect scores([history], archive(history, Int(temperature)), 0, each(0, Int.max_value()))
-    is not none
+  truths = List.filled_by(history.observed.count, at => Int(temperature) * (at + 1))
+  expect scores([history], archive(history, truths), 0, each(0, Int.max_value())) is not none
 }
 
 test "uneven widths count only if the series spans their pattern" {
@@ -109,6 +109,29 @@ test "a correction adds nothing to a pattern, and is never the coarsest step" {
 test "a correction moves the narrow values of a pattern" {
   expect lead("0.1F/0.1C/-0.3C/0.1C", "0.1C", 12.2) == "0.556"
   expect lead("0.1F/0.1C/-0.3C/0.1C", "0.1C", 12.5) == "1.111"
+}
+
+test "a mean counts as a finer step, even one that isn't a whole number of ticks" {
+  expect lead("1F/mean3/0.1C", "0.1C", 10.2) == "1.852"
+  expect lead("1C/mean7/0.1C", "0.1C", 10.1, each(0, temperate)) == "1.429"
+  expect lead("0.000008F/mean3/0.000001C", "0.000001C", -17.777775, spread: 0) == "1.481"
+}
+
+test "a mean's pattern is that of its finer step, with no rounding word" {
+  history = "0.5C{each("", ":half-even", ":floor")}/mean7/0.1C"
+  expect lead(history, "0.1C", 10, spread: Scale.celsius.ticks(0.5)) == "0.714"
+  expect lead(history, "0.1C", 10, spread: Scale.celsius.ticks(0.5) - 1) == "1.000"
+  expect lead("2F/mean20/0.1C", "0.1C", 12.5, spread: Scale.celsius.ticks(0.5)) == "0.556"
+}
+
+test "a mean that's rounded to its own step scores exactly as that step does, even at zero" {
+  histories = candidates_of("0.1C 0.1C/mean{each(2..=24)}/0.1C{each("", ":truncate")}").histories
+  for tenths in -2..=2 {
+    value = Scale.celsius.ticks(Degrees.units(tenths * 100_000))
+    for spread in [0, temperate] {
+      expect scores(histories, value, 1, spread) is some(row) and row[0] == row[1]
+    }
+  }
 }
 
 expect spread_of([900, 3, 1, 2, -900]) == 2 and spread_of([7]) == 0 and spread_of([]) == 0

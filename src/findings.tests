@@ -17,7 +17,7 @@ fn station(eras: [(Str, Int)], seed: Int) -> Station {
       celsius = 4.0 + 10.0 * (F64(made.truths.size) / 58.1).sin() + 4.0 * rng.normal()
       truth = (celsius * 144e6).to_int() else panic("that's a temperature")
       made.truths.push(truth)
-      made.text.add("{Degrees.units(archive(history, truth) / 144)}\n")
+      made.text.add("{Degrees.units(archive(history, [truth]) / 144)}\n")
     }
   }
 

@@ -7,8 +7,10 @@ pub fn candidates_of(text: Str) -> Candidates {
   Candidates(text.words().map(word => parse_history(word)))
 }
 
-// What the archive says of a true temperature, if the history's corrections are right.
-pub fn archive(history: History, truth: Int) -> Int {
+// What the archive says of a day's true temperatures, if the history's corrections are right.
+pub fn archive(history: History, truths: [Int]) -> Int {
+  require truths.size == history.observed.count
+
   error = history.later.sum(stage => stage.correction())
-  history.send(history.observed.round(truth - error))
+  history.send(truths.sum(truth => history.observed.step.round(truth - error)))
 }

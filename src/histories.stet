@@ -4,25 +4,30 @@
 
 part proofs/histories
 
+import ./observations { Observation, may_read, mean_of }
 import ./scales { Scale }
 import ./stages { Stage, applied }
 import ./steps { Step, chosen_mark, position, rounded, rounding_keeps_marks, rounding_keeps_order }
 
 pub data History {
-  observed: Step,           // how the observer read the thermometer
+  observed: Observation,    // how the observer read the thermometer
   later: List<Stage> = [],  // each rounding or correction after that, in order
-} where later.last() is not some(:correct(_))
+} where ends_by_rounding(observed, later)
+
+pub fn ends_by_rounding(observed: Observation, later: [Stage]) -> Bool {
+  if later.last() is some(stage) { stage is :round(_) } else { observed.count == 1 }
+}
 
 // The temperatures from `low` to `high`, including both.
 pub data Span { low: Int, high: Int }
 
 // All that could be behind one archived value, under one history.
 pub data Origin {
-  // The original readings are the marks of the history's first step that have these numbers, and
-  // the marks between them.
-  first_mark: Int,
-  last_mark: Int,
-  span: Span,  // the true temperatures that could have been read as one of those
+  // The original readings add up to one of these, or to a sum between them, in marks of the
+  // history's first step. Without a mean, a sum is the one reading.
+  first_sum: Int,
+  last_sum: Int,
+  span: Span,  // the true temperatures, or true means, that could have been read as one of those
 }
 
 spec fn after_stages(stages: [Stage], temperature: Int) -> Int {
@@ -31,21 +36,26 @@ spec fn after_stages(stages: [Stage], temperature: Int) -> Int {
   after_stages(stages[1..], applied(first, temperature))
 }
 
-// What it means to send the original reading with this number through a history.
-pub spec fn sent_through(history: History, number: Int) -> Int {
-  after_stages(history.later, position(history.observed, number))
+// What it means to send the original readings that have this sum through a history.
+pub spec fn sent_through(history: History, sum: Int) -> Int {
+  after_stages(history.later, mean_of(history.observed, sum))
 }
 
 // Corrections are taken to be right, so this is how far the thermometer stood below the truth.
 spec fn total_correction(history: History) -> Int { history.later.sum(stage => stage.correction()) }
 
-// What the archive says of a true temperature.
-pub spec fn archived(history: History, temperature: Int) -> Int {
-  sent_through(history, chosen_mark(history.observed, temperature - total_correction(history)))
+// This true temperature could be archived as the value. Under a mean it's the true mean, and the
+// value depends on the separate temperatures too.
+pub spec fn may_archive(history: History, temperature: Int, value: Int) -> Bool {
+  opaque
+  any sum: Int {
+    may_read(history.observed, temperature - total_correction(history), sum)
+      and sent_through(history, sum) == value
+  }
 }
 
 pub spec fn produces(history: History, value: Int) -> Bool {
-  any number: Int { sent_through(history, number) == value }
+  any sum: Int { sent_through(history, sum) == value }
 }
 
 pub spec fn holds(span: Span, temperature: Int) -> Bool { span.low <= temperature <= span.high }
@@ -57,31 +67,28 @@ pub proof fn values_are_marks(history: History, value: Int) {
   spec last = history.last_step()
   claim rounded(last, value) == value
 
-  prove every number: Int {
-    rounded(last, sent_through(history, number)) == sent_through(history, number)
+  prove every sum: Int {
+    rounded(last, sent_through(history, sum)) == sent_through(history, sum)
   } by {
-    rounding_keeps_marks(last, number)
-    stages_end_on_a_mark(history.later, last, position(history.observed, number))
+    rounding_keeps_marks(last, sum)
+    stages_end_on_a_mark(history.later, last, mean_of(history.observed, sum))
   }
 }
 
 // The scale that the history leaves its values in.
 pub fn History.archive_scale(self) -> Scale { @last_step().scale }
 
-// The steps that round.
-pub fn History.steps(self) -> List<Step> { [@observed] + @later.filter_map(stage => stage.step()) }
-
 pub fn History.last_step(self) -> Step {
-  if @later.last() is some(:round(step)) { step } else { @observed }
+  if @later.last() is some(:round(step)) { step } else { @observed.step }
 }
 
-// Sends the reading with this number through the history.
-pub fn History.send(self, number: Int) -> Int {
-  claim result == sent_through(self, number)
+// Sends the readings that have this sum through the history.
+pub fn History.send(self, sum: Int) -> Int {
+  claim result == sent_through(self, sum)
 
-  var value = @observed.mark(number)
+  var value = @observed.mean(sum)
   for at, stage in @later {
-    invariant after_stages(@later[at..], value) == sent_through(self, number)
+    invariant after_stages(@later[at..], value) == sent_through(self, sum)
 
     value = stage.apply(value)
   }
@@ -109,86 +116,87 @@ fn coldest_reaching(stages: [Stage], target: Int) -> Int {
   coldest
 }
 
-// Whether `number` is the first mark whose reading is archived as `target` or something warmer.
-spec fn is_first_reaching(history: History, target: Int, number: Int) -> Bool {
-  sent_through(history, number - 1) < target <= sent_through(history, number)
+// Whether `sum` is the first that's archived as `target` or something warmer.
+spec fn is_first_reaching(history: History, target: Int, sum: Int) -> Bool {
+  sent_through(history, sum - 1) < target <= sent_through(history, sum)
 }
 
-fn History.first_mark_reaching(self, target: Int) -> Int {
+fn History.first_sum_reaching(self, target: Int) -> Int {
   claim is_first_reaching(self, target, result)
 
   coldest = coldest_reaching(@later, target)
-  first = @observed.mark_from(coldest)
-  proof stages_keep_order(@later, position(@observed, first - 1), coldest - 1)
-  proof stages_keep_order(@later, coldest, position(@observed, first))
+  first = @observed.sum_from(coldest)
+  proof stages_keep_order(@later, mean_of(@observed, first - 1), coldest - 1)
+  proof stages_keep_order(@later, coldest, mean_of(@observed, first))
   first
 }
 
 // Returns none if the history can't produce this value.
 pub fn History.origin_of(self, value: Int) -> Origin? {
   // The readings that are offered reproduce the value, and no others do.
-  claim every number: Int {
-    (sent_through(self, number) == value)
-      == (result is some(origin) and origin.first_mark <= number <= origin.last_mark)
+  claim every sum: Int {
+    (sent_through(self, sum) == value)
+      == (result is some(origin) and origin.first_sum <= sum <= origin.last_sum)
   }
 
-  // The range holds each temperature that would be archived as this value, and no others.
+  // The range holds each temperature that could be archived as this value, and both its ends could.
   claim every temperature: Int {
-    (archived(self, temperature) == value)
-      == (result is some(origin) and holds(origin.span, temperature))
+    if may_archive(self, temperature, value) {
+      result is some(origin) and holds(origin.span, temperature)
+    }
   }
 
   claim if result is some(origin) {
-    origin.first_mark <= origin.last_mark and origin.span.low <= origin.span.high
+    may_archive(self, origin.span.low, value) and may_archive(self, origin.span.high, value)
+  }
+
+  // Without a mean, so could all that lies between them.
+  claim if @observed.count == 1 and result is some(origin) {
+    every temperature: Int {
+      if holds(origin.span, temperature) { may_archive(self, temperature, value) }
+    }
+  }
+
+  claim if result is some(origin) {
+    origin.first_sum <= origin.last_sum and origin.span.low <= origin.span.high
   }
 
   // With a single step, the value is the reading itself.
-  claim if @later.is_empty() and result is some(origin) {
-    origin.span.low == @observed.threshold(origin.first_mark)
-      and origin.span.high == @observed.threshold(origin.first_mark + 1) - 1
-  }
+  claim if @later.is_empty() and result is some(origin) { origin.first_sum == origin.last_sum }
 
-  first = @first_mark_reaching(value)
-  next = @first_mark_reaching(value + 1)
-  prove every number: Int {
-    (sent_through(self, number) == value) == (first <= number < next)
-  } by {
-    only_later_marks_reach(self, value, first, number)
-    only_later_marks_reach(self, value + 1, next, number)
+  first = @first_sum_reaching(value)
+  next = @first_sum_reaching(value + 1)
+  prove every sum: Int { (sent_through(self, sum) == value) == (first <= sum < next) } by {
+    only_later_sums_reach(self, value, first, sum)
+    only_later_sums_reach(self, value + 1, next, sum)
   }
 
   if first >= next { return none }
 
   prove if @later.is_empty() {
-    position(@observed, first) == value and position(@observed, next - 1) == value
-  }
-
-  shown = Span { low: @observed.threshold(first), high: @observed.threshold(next) - 1 }
-  prove every temperature: Int {
-    holds(shown, temperature) == (first <= chosen_mark(@observed, temperature) < next)
-  } by {
-    rounding_keeps_order(@observed, shown.low, temperature)
-    rounding_keeps_order(@observed, temperature, shown.low - 1)
-    rounding_keeps_order(@observed, temperature, shown.high)
-    rounding_keeps_order(@observed, shown.high + 1, temperature)
+    mean_of(@observed, first) == value and mean_of(@observed, next - 1) == value
   }
 
   correction = @later.sum(stage => stage.correction())
-  span = Span { low: shown.low + correction, high: shown.high + correction }
-  Origin { first_mark: first, last_mark: next - 1, span }
+  span = Span {
+    low: @observed.coldest_mean(first) + correction,
+    high: @observed.warmest_mean(next - 1) + correction,
+  }
+
+  Origin { first_sum: first, last_sum: next - 1, span }
 }
 
 // The coldest value at or above `lowest` that the history can produce.
 pub fn History.next_value(self, lowest: Int) -> Int {
   claim result >= lowest and produces(self, result)
-  claim every number: Int { not (lowest <= sent_through(self, number) < result) }
+  claim every sum: Int { not (lowest <= sent_through(self, sum) < result) }
 
-  first = @first_mark_reaching(lowest)
-  prove every number: Int {
-    not (lowest <= sent_through(self, number) < sent_through(self, first))
+  first = @first_sum_reaching(lowest)
+  prove every sum: Int {
+    not (lowest <= sent_through(self, sum) < sent_through(self, first))
   } by {
-    only_later_marks_reach(self, lowest, first, number)
-    stages_keep_order(@later, position(@observed, first), position(@observed, number))
+    only_later_sums_reach(self, lowest, first, sum)
+    stages_keep_order(@later, mean_of(@observed, first), mean_of(@observed, sum))
   }
 
   @send(first)

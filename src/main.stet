@@ -17,6 +17,8 @@ import ./series
 // A history is written as its steps: 1F/0.1C is whole Fahrenheit degrees, later printed in Celsius
 // tenths. The scales are C, F, R (Reaumur) and K. A step rounds to the nearest, with halves away
 // from zero, unless it ends in :half-up, :half-down, :half-even, :truncate, :floor or :ceiling.
+// A mean of 2 to 24 readings goes straight after the first step: 1F/mean3/0.1C. That step can't be
+// :truncate, and you're offered the readings' sum.
 // A step that begins with + or - is a correction, which is added exactly: 1F/+0.5F/0.1C.
 // A history has to begin and end with a step that rounds.
 data Options {

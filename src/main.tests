@@ -583,9 +583,99 @@ test "a correction that begins partway is a change of practice" with scenarios {
   })
 }
 
-test "a history that ends in a correction is refused" with scenarios {
+const one_unfit = "detective: values that fit no history, and are marked unfit: 1\n"
+
+test "values lists the sums behind a mean" with scenarios {
+  stdout = """
+    0.1C/mean2/0.1C:half-even
+         10.0C  from sum 19.9C to 20.1C
+         10.1C  from sum 20.2C
+         10.2C  from sum 20.3C to 20.5C
+         10.3C  from sum 20.6C
+         10.4C  from sum 20.7C to 20.9C
+         10.5C  from sum 21.0C
+         10.6C  from sum 21.1C to 21.3C
+      Final digits that never appear: 7 8 9
+
+    1F/mean3/0.1C
+         10.0C  from sum 150F
+         10.2C  from sum 151F
+         10.4C  from sum 152F
+         10.6C  from sum 153F
+      Final digits that never appear: 1 3 5 7 8 9
+
+    """
+  command = "values -H 1F/mean3/0.1C -H 0.1C/mean2/0.1C:half-even --from 10 --to 10.6"
+  with_tool(() => { expect run_command(command) == CommandResult { stdout } })
+}
+
+test "a mean is offered with the finer step that it imitates" with scenarios {
+  stdout = """
+    line,label,archived,status,period,low,high,outer_low,outer_high,readings
+    1,,12.5,fits,1,12.222,12.778,12.222,12.778,54.5F by 0.5F/0.1C | sum 109F by 1F/mean2/0.1C
+    2,,12.2,fits,1,11.944,12.500,11.944,12.500,54.0F by 0.5F/0.1C | sum 108F by 1F/mean2/0.1C
+    3,,-0.3,fits,1,-0.556,0.000,-0.556,0.000,31.5F by 0.5F/0.1C | sum 63F by 1F/mean2/0.1C
+    4,,12.3,unfit: no history produces it,,,,,,
+    5,,-18.1,fits,1,-18.334,-17.777,-18.334,-17.777,-0.5F by 0.5F/0.1C | sum -1F by 1F/mean2/0.1C
+
+    """
+  command = "readings - -H 1F/mean2/0.1C -H 0.5F/0.1C"
+  with_tool(() => {
+    expect run_command(command, input: "12.5\n12.2\n-0.3\n12.3\n-18.1\n")
+      == CommandResult { stdout, stderr: one_unfit }
+  })
+}
+
+test "periods weighs a mean as a finer step" with scenarios {
+  stdout = """
+    Values that fit their period: 4. Strays: 0. Fit no history: 0. Missing: 0.
+
+    Period 1: line 1 to line 4, 4 values
+      1F/mean3/0.1C    best              can produce 4 of the values
+      0.1C             11.8 to 1 behind  can produce 4 of the values
+      0.1C/mean3/0.1C  11.8 to 1 behind  can produce 4 of the values
+      Final digit  0  1  2  3  4  5  6  7  8  9
+      Times seen   0  1  1  0  1  0  1  0  0  0
+      Never seen: 0 3 5 7 8 9
+
+    """
+  command = "periods - -H 0.1C -H 1F/mean3/0.1C -H 0.1C/mean3/0.1C"
+  with_tool(() => {
+    expect run_command(command, input: "10.2\n12.4\n-3.1\n7.6\n") == CommandResult { stdout }
+  })
+}
+
+test "a mean can be corrected" with scenarios {
+  stdout = """
+    line,label,archived,status,period,low,high,outer_low,outer_high,readings
+    1,,10.3,fits,1,10.250,10.875,10.250,10.875,sum 24.0R by 0.5R:floor/mean3/+0.2R/0.1C
+    2,,0.0,fits,1,0.041,0.667,0.041,0.667,sum -0.5R by 0.5R:floor/mean3/+0.2R/0.1C
+    3,,-5.2,fits,1,-5.167,-4.541,-5.167,-4.541,sum -13.0R by 0.5R:floor/mean3/+0.2R/0.1C
+    4,,10.4,unfit: no history produces it,,,,,,
+
+    """
+  command = "readings - -H 0.5R:floor/mean3/+0.2R/0.1C"
+  with_tool(() => {
+    expect run_command(command, input: "10.3\n0.0\n-5.2\n10.4\n")
+      == CommandResult { stdout, stderr: one_unfit }
+  })
+}
+
+test "a history with a mean or a correction out of place is refused" with scenarios {
   with_tool(() => {
     expect run_command("readings - -H 0.1C -H 1F/0.1C/+0.3C", input: "12.2\n")
       == refusal("--history: \"1F/0.1C/+0.3C\": a history has to end with a step that rounds")
+    expect run_command("readings - -H 0.1C -H 1F/0.1C/mean2/0.1C", input: "12.2\n") == refusal(
+      "--history: 1F/0.1C/mean2/0.1C: a history has at most one mean, straight after its first step"
+    )
+    expect run_command("values -H -0.3C/0.1C")
+      == refusal("--history: -0.3C/0.1C: a history has to begin with a step that rounds")
+  })
+}
+
+test "means and corrections come from a file too" with scenarios {
+  with_tool(() => {
+    write_file("daily", "1F/mean3/-1F/0.1C  # the thermometer read high\n")
+    expect run_command("values --histories daily").stdout.contains("10.0C  from sum 153F\n")
   })
 }

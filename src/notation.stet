@@ -1,7 +1,8 @@
 // How histories and readings are written. `1F/0.1C:truncate` is a thermometer that was read to
 // whole Fahrenheit degrees, whose readings were converted to Celsius and cut off after the tenths.
 
-import ./histories { History, Origin }
+import ./histories { History, Origin, ends_by_rounding }
+import ./observations { Count, Observation }
 import ./scales { Degrees, Scale, places_of, with_places }
 import ./stages { Amount, Correction, Stage }
 import ./steps { Rounding, Step, StepSize }
@@ -12,6 +13,9 @@ pub table Mistake    | message: LogLine {
   bad_rounding       | "the roundings are half-away, half-up, half-down, half-even, truncate, floor and ceiling"
   bad_amount         | "a correction is + or - and then a number above 0 and at most 1000, with up to six decimal places"
   rounded_correction | "a correction rounds nothing, so it takes no rounding word"
+  bad_count          | "a mean is of a whole number of readings from 2 to 24, as in mean3, and takes no rounding word"
+  misplaced_mean     | "a history has at most one mean, straight after its first step"
+  truncated_mean     | "the step before a mean can't be :truncate, since the readings' signs are unknown"
   bad_start          | "a history has to begin with a step that rounds"
   bad_end            | "a history has to end with a step that rounds"
 }
@@ -42,7 +46,17 @@ fn parse_correction(text: Str) -> Correction {
   Correction { scale, amount }
 }
 
+fn parse_mean(step: Step, digits: Str) -> Observation {
+  number = digits.trim().parse_digits(10) else fail Mistake.bad_count
+  count = Count.of(number) else fail Mistake.bad_count
+  if count == 1 { fail Mistake.bad_count }
+  if step.rounding is :truncate { fail Mistake.truncated_mean }
+
+  Observation { step, count }
+}
+
 fn parse_stage(text: Str) -> Stage {
+  if text.starts_with("mean") { fail Mistake.misplaced_mean }
   if text.get(0) is some('+' | '-') { return :correct(parse_correction(text)) }
 
   :round(parse_step(text))
@@ -50,9 +64,15 @@ fn parse_stage(text: Str) -> Stage {
 
 pub fn parse_history(text: Str) -> History {
   parts = text.split('/').map(part => part.trim())
-  :round(observed) = parse_stage(parts[0]) else fail Mistake.bad_start
-  later = parts[1..].map(part => parse_stage(part))
-  if later.last() is some(:correct(_)) { fail Mistake.bad_end }
+  :round(step) = parse_stage(parts[0]) else fail Mistake.bad_start
+  (observed, rest) = if parts.size > 1 and parts[1].strip_prefix("mean") is some(digits) {
+    (parse_mean(step, digits), parts[2..])
+  } else {
+    (Observation { step }, parts[1..])
+  }
+
+  later = rest.map(part => parse_stage(part))
+  if not ends_by_rounding(observed, later) { fail Mistake.bad_end }
 
   History { observed, later }
 }
@@ -73,7 +93,8 @@ fn stage_text(stage: Stage) -> Text {
 }
 
 pub fn history_text(history: History) -> Text {
-  var text = step_text(history.observed)
+  var text = step_text(history.observed.step)
+  if history.observed.count > 1 { text.add("/mean{history.observed.count}") }
   for stage in history.later { text.add("/{stage_text(stage)}") }
 
   text
@@ -84,9 +105,12 @@ fn reading_text(step: Step, number: Int) -> Text {
 }
 
 // "54F", or "53.9F to 54.0F" for those two readings and each of the step's marks between them.
+// Under a mean they're sums, as in "sum 151F".
 pub fn readings_text(history: History, origin: Origin) -> Text {
-  first = reading_text(history.observed, origin.first_mark)
-  if origin.first_mark == origin.last_mark { return first }
+  Observation { step, count } = history.observed
+  prefix = if count > 1 { "sum " } else { "" }
+  first = "{prefix}{reading_text(step, origin.first_sum)}"
+  if origin.first_sum == origin.last_sum { return first }
 
-  "{first} to {reading_text(history.observed, origin.last_mark)}"
+  "{first} to {reading_text(step, origin.last_sum)}"
 }

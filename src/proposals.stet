@@ -1,7 +1,7 @@
 // What's offered for one archived value: its possible original readings, and its ranges.
 // Temperatures are in ticks, and a history is known by its place in the list of candidates.
 
-import ./histories { History, Origin, Span, archived, holds, produces, sent_through }
+import ./histories { History, Origin, Span, holds, may_archive, produces, sent_through }
 
 pub data Proposal { history: Int, origin: Origin }
 
@@ -18,25 +18,25 @@ pub fn Offer.includes(self, history: Int) -> Bool {
 // The proposal's readings reproduce the value through its history, and no other reading does.
 pub spec fn is_exact(proposal: Proposal, histories: [History], value: Int) -> Bool {
   0 <= proposal.history < histories.size
-    and proposal.origin.first_mark <= proposal.origin.last_mark
-    and every number: Int {
-      (sent_through(histories[proposal.history], number) == value)
-        == (proposal.origin.first_mark <= number <= proposal.origin.last_mark)
+    and proposal.origin.first_sum <= proposal.origin.last_sum
+    and every sum: Int {
+      (sent_through(histories[proposal.history], sum) == value)
+        == (proposal.origin.first_sum <= sum <= proposal.origin.last_sum)
     }
 }
 
-// The span holds every temperature that the history would archive as the value.
+// The span holds every temperature that the history could archive as the value.
 pub spec fn covers(span: Span, history: History, value: Int) -> Bool {
   every temperature: Int {
-    if archived(history, temperature) == value { holds(span, temperature) }
+    if may_archive(history, temperature, value) { holds(span, temperature) }
   }
 }
 
-// One of the offered histories would archive this temperature as the value.
+// One of the offered histories could archive this temperature as the value.
 spec fn accounts_for(offer: Offer, histories: [History], temperature: Int, value: Int) -> Bool {
   any proposal in offer.proposals {
     0 <= proposal.history < histories.size
-      and archived(histories[proposal.history], temperature) == value
+      and may_archive(histories[proposal.history], temperature, value)
   }
 }
 
@@ -51,8 +51,8 @@ pub spec fn is_honest(offer: Offer, histories: [History], value: Int) -> Bool {
     and accounts_for(offer, histories, offer.range.low, value)
     and accounts_for(offer, histories, offer.range.high, value)
     and every history in histories { covers(offer.outer_range, history, value) }
-    and any history in histories { archived(history, offer.outer_range.low) == value }
-    and any history in histories { archived(history, offer.outer_range.high) == value }
+    and any history in histories { may_archive(history, offer.outer_range.low, value) }
+    and any history in histories { may_archive(history, offer.outer_range.high, value) }
 }
 
 // A proposal for each history that can produce the value.
@@ -60,8 +60,8 @@ fn every_proposal(histories: [History], value: Int) -> List<Proposal> {
   claim every proposal in result {
     is_exact(proposal, histories, value)
       and covers(proposal.origin.span, histories[proposal.history], value)
-      and archived(histories[proposal.history], proposal.origin.span.low) == value
-      and archived(histories[proposal.history], proposal.origin.span.high) == value
+      and may_archive(histories[proposal.history], proposal.origin.span.low, value)
+      and may_archive(histories[proposal.history], proposal.origin.span.high, value)
   }
 
   claim every at, history in histories {

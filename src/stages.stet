@@ -31,10 +31,6 @@ pub fn Stage.correction(self) -> Int {
   }
 }
 
-pub fn Stage.step(self) -> Step? {
-  if self is :round(step) { step } else { none }
-}
-
 pub fn Stage.apply(self, temperature: Int) -> Int {
   claim result == applied(self, temperature)
 

@@ -5,34 +5,34 @@ proof fn finer_step_changes_nothing(fine: Step, coarse: Step, spread: Int) {
   require (fine == nearest(1, :fahrenheit) and coarse == nearest(1, :celsius))
     or (fine == nearest(0.5, :celsius) and coarse == nearest(1, :fahrenheit))
 
-  spec direct = History { observed: coarse }
-  spec converted = History { observed: fine, later: [:round(coarse)] }
+  spec direct = History { observed: Observation { step: coarse } }
+  spec converted = History { observed: Observation { step: fine }, later: [:round(coarse)] }
   claim must_tie(direct, converted, spread)
 
-  prove every temperature: Int {
-    archived(direct, temperature) == rounded(coarse, temperature)
-  }
-
-  prove every temperature: Int {
-    archived(converted, temperature) == rounded(coarse, rounded(fine, temperature))
+  prove every sum: Int { sent_through(direct, sum) == position(coarse, sum) }
+  prove every sum: Int {
+    sent_through(converted, sum) == rounded(coarse, position(fine, sum))
   }
 
   prove every value: Int {
     if produces(direct, value) { produces(converted, value) }
   } by {
     histories.values_are_marks(direct, value)
-    prove archived(converted, value) == value
+    prove sent_through(converted, chosen_mark(fine, value)) == value
   }
 
   prove every value: Int {
     if produces(converted, value) { produces(direct, value) }
+  } by {
+    histories.values_are_marks(converted, value)
+    prove sent_through(direct, chosen_mark(coarse, value)) == value
   }
 
   prove is_coarsest(coarse.pitch(), direct) and is_coarsest(coarse.pitch(), converted)
   prove every length: Int {
-    if repeats_after(converted.steps(), length) { length > Scale.celsius.ticks(1) }
+    if repeats_after(converted, length) { length > Scale.celsius.ticks(1) }
   } by {
-    prove converted.steps()[0] == fine and converted.steps()[1] == coarse
+    prove converted.later[0] == :round(coarse)
     prove length % fine.pitch() == 0 and length % coarse.pitch() == 0
   }
 }

@@ -7,13 +7,13 @@ proof fn stages_keep_order(stages: [Stage], colder: Int, warmer: Int) {
   stages_keep_order(stages[1..], applied(first, colder), applied(first, warmer))
 }
 
-proof fn only_later_marks_reach(history: History, target: Int, first: Int, number: Int) {
+proof fn only_later_sums_reach(history: History, target: Int, first: Int, sum: Int) {
   require is_first_reaching(history, target, first)
-  claim (number >= first) == (sent_through(history, number) >= target)
+  claim (sum >= first) == (sent_through(history, sum) >= target)
 
-  step = history.observed
-  stages_keep_order(history.later, position(step, first), position(step, number))
-  stages_keep_order(history.later, position(step, number), position(step, first - 1))
+  observed = history.observed
+  stages_keep_order(history.later, mean_of(observed, first), mean_of(observed, sum))
+  stages_keep_order(history.later, mean_of(observed, sum), mean_of(observed, first - 1))
 }
 
 proof fn stages_end_on_a_mark(stages: [Stage], last: Step, temperature: Int) {
