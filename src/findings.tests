@@ -14,10 +14,13 @@ fn station(eras: [(Str, Int)], seed: Int) -> Station {
   for (text, days) in eras {
     history = parse_history(text)
     for _ in 0..days {
-      celsius = 4.0 + 10.0 * (F64(made.truths.size) / 58.1).sin() + 4.0 * rng.normal()
-      truth = (celsius * 144e6).to_int() else panic("that's a temperature")
-      made.truths.push(truth)
-      made.text.add("{Degrees.units(archive(history, [truth]) / 144)}\n")
+      season = 4.0 + 10.0 * (F64(made.truths.size) / 58.1).sin()
+      day = List.filled_by(history.observed.count, _ => {
+        ((season + 4.0 * rng.normal()) * 144e6).to_int() else panic("that's a temperature")
+      })
+
+      made.truths.push(scales.divide_ticks(day.sum(), day.size))
+      made.text.add("{Degrees.units(archive(history, day) / 144)}\n")
     }
   }
 
@@ -55,6 +58,17 @@ test "changes of practice are found, and the ranges hold the true temperatures" 
 test "a steady practice is one period, even where only the digits' frequencies show it" {
   history = each("0.1C", "0.1F/0.1C", "1C", "1F/0.1C")
   expect named(findings_of(station([(history, 3000)], 1).text, six), six) == [history]
+}
+
+test "twenty years of means or corrected values are one period, whose ranges hold the truth" {
+  history = each("1F/mean3/0.1C", "1F/0.1C/-0.3C/0.1C", "1R:floor/mean7/+0.2R/0.1C")
+  made = station([(history, 7305)], 1)
+  findings = findings_of(made.text, "{six} {history}")
+  expect named(findings, "{six} {history}") == [history]
+  for at, truth in made.truths {
+    range = findings.explained[at].offer.range
+    expect range.low <= truth <= range.high
+  }
 }
 
 test "histories that leave the same digits tie, in a climate that crosses zero" {
@@ -147,13 +161,10 @@ type Peak { degree: Whole, days: Days }
 type Days = Int where 1 <= it <= 40
 type Peaks = List<Peak> where it.size <= 6
 
-test "no climate and no odds part histories that must tie" (peaks: Peaks, caution: Caution) {
-  (twins, rivals) =
-    each(("1C 1F/1C", "0.5C 2C"), ("1F 0.5C/1F", "0.5F 1C/1F"), ("1F/1C 0.5R/1C:floor", "1R/1C"))
+fn expect_tie(twins: Str, rivals: Str, text: Str, caution: Caution) {
   candidates = candidates_of("{twins} {rivals}")
   numbers = candidates_of(twins).histories.filter_map(history => candidates.histories.find(history))
   [one, other] = numbers else panic("both twins are candidates")
-  text = peaks.map(peak => "{peak.degree}\n".repeat(peak.days)).join("")
   findings = investigate(series.parse(text, series.Layout {}).entries, candidates, caution)
   for period in findings.periods {
     expect period.fits.first_where(fit => fit.history == one)?.shortfall
@@ -163,4 +174,26 @@ test "no climate and no odds part histories that must tie" (peaks: Peaks, cautio
   for value in findings.explained {
     expect value.offer.includes(one) == value.offer.includes(other)
   }
+}
+
+test "no climate and no odds part histories that must tie" (peaks: Peaks, caution: Caution) {
+  (twins, rivals) =
+    each(("1C 1F/1C", "0.5C 2C"), ("1F 0.5C/1F", "0.5F 1C/1F"), ("1F/1C 0.5R/1C:floor", "1R/1C"))
+  text = peaks.map(peak => "{peak.degree}\n".repeat(peak.days)).join("")
+  expect_tie(twins, rivals, text, caution)
+}
+
+test "no series and no odds part a mean from what it imitates" (
+  values: List<Tenths>,
+  caution: Caution,
+) {
+  twins = each(
+    "1F/mean2/0.1C 0.5F/0.1C",
+    "1F:half-even/mean10/0.1C 0.1F/0.1C",
+    "0.7R:floor/mean7/-0.3F/0.1C:truncate 0.1R/-0.3F/0.1C:truncate",
+    "1F/mean7/0.1C 3F:ceiling/mean21/0.1C",
+    "0.1C/mean3/0.1C 0.1C",
+  )
+  text = values.map(tenths => "{Degrees.units(tenths * 100_000)}\n").join("")
+  expect_tie(twins, "0.1C 1F/0.1C", text, caution)
 }

@@ -1,8 +1,9 @@
 #!/usr/bin/env python3
 # Checks what the built program prints against exact fractions and the textbook formulas.
-# Random histories archive random temperatures, and every printed reading is sent through again.
+# Random histories archive random temperatures, and every printed reading or sum is sent through again.
 # What `values` lists is compared with sending every reading near its window through the history.
 import csv
+import functools
 import io
 import math
 import os
@@ -30,16 +31,50 @@ def convert(degrees, source, target):
     return celsius * SCALES[target][0] + SCALES[target][1]
 
 
-def steps_of(history):
-    for step in history.split("/"):
-        amount, _, rounding = step.partition(":")
-        yield Fraction(amount[:-1]), amount[-1], ROUNDINGS[rounding]
+def parse_step(step):
+    amount, _, rounding = step.partition(":")
+    return Fraction(amount[:-1]), amount[-1], None if step[0] in "+-" else ROUNDINGS[rounding]
 
 
-def archive(history, degrees, scale):
-    for size, target, rounding in steps_of(history):
-        degrees, scale = rounding(convert(degrees, scale, target) / size) * size, target
+# The first step, how many of its readings are averaged, and the later steps.
+@functools.cache
+def parse(history):
+    first, *later = history.split("/")
+    count = int(later.pop(0).removeprefix("mean")) if "mean" in history else 1
+    return parse_step(first), count, [parse_step(step) for step in later]
+
+
+def total_correction(history, scale):
+    _, _, later = parse(history)
+    return sum(size / SCALES[source][0] * SCALES[scale][0] for size, source, rounding in later if not rounding)
+
+
+def send(history, total):
+    (_, scale, _), count, later = parse(history)
+    degrees = total / count
+    for size, target, rounding in later:
+        degrees, scale = convert(degrees, scale, target), target
+        degrees = rounding(degrees / size) * size if rounding else degrees + size
     return degrees
+
+
+def archive(history, truths, scale):
+    (size, target, rounding), _, _ = parse(history)
+    error = total_correction(history, scale)
+    return send(history, sum(rounding(convert(truth - error, scale, target) / size) * size for truth in truths))
+
+
+# Days with this true mean, which between them give each sum that it can have. A day has up to
+# `on_mark` temperatures on a mark, more just beside a mark or a halfway point, and a last one that
+# makes up the mean.
+def days_with_mean(history, mean, scale, on_mark):
+    (size, source, _), count, _ = parse(history)
+    zero = convert(Fraction(0), source, scale) + total_correction(history, scale)
+    pitch = size / SCALES[source][0] * SCALES[scale][0]
+    nudge = Fraction(1, 10**15)
+    for offset in [HALF - nudge, nudge - HALF, 1 - nudge, nudge - 1]:
+        others = [zero if at < on_mark else zero + offset * pitch for at in range(count - 1)]
+        yield others + [mean * count - sum(others)]
 
 
 def random_history(rng, archive_scale):
@@ -48,16 +83,28 @@ def random_history(rng, archive_scale):
     return "/".join(f"{rng.choice(sizes)}{scale}:{rng.choice(list(ROUNDINGS))}".rstrip(":") for scale in scales)
 
 
+def averaged_or_corrected_history(rng, archive_scale):
+    history, *later = random_history(rng, archive_scale).split("/")
+    if later and "truncate" not in history and rng.random() < 0.75:
+        history += f"/mean{rng.choice([2, 3, 7, rng.randint(2, 24)])}"
+    for step in later:
+        for _ in range(rng.choice([0, 0, 1, 2])):
+            history += f"/{rng.choice('+-')}{rng.choice(['0.000001', '0.05', '0.3', '0.5'])}{rng.choice(list(SCALES))}"
+        history += f"/{step}"
+    return history
+
+
 def check_readings(offer, value):
     readings, history = offer.split(" by ")
-    size, scale, _ = next(steps_of(history))
-    ends = readings.split(" to ")
+    (size, scale, _), count, _ = parse(history)
+    assert readings.startswith("sum ") == (count > 1), offer
+    ends = readings.removeprefix("sum ").split(" to ")
     assert all(end[-1] == scale for end in ends), offer
     first, last = Fraction(ends[0][:-1]), Fraction(ends[-1][:-1])
     assert first <= last and first % size == 0 and last % size == 0, offer
     for number in range(first // size - 1, last // size + 2):
-        reading = number * size
-        assert (archive(history, reading, scale) == value) == (first <= reading <= last), (offer, value)
+        total = number * size
+        assert (send(history, total) == value) == (first <= total <= last), (offer, value)
     return history
 
 
@@ -65,19 +112,28 @@ def check_narrowest(low, high, histories, value, scale):
     # Printing widens a range by at most a thousandth, and no history's range here is as narrow.
     inside = Fraction(1, 1000) + Fraction(1, 10**9)
     for end in [Fraction(low) + inside, Fraction(high) - inside]:
-        assert any(archive(history, end, scale) == value for history in histories), (low, high, histories, value)
+        assert any(
+            archive(history, day, scale) == value
+            for on_mark in range(24)
+            for history in histories
+            for day in days_with_mean(history, end, scale, on_mark)
+        ), (low, high, histories, value)
 
 
-def check_station(rng):
+def check_station(rng, make_history):
     scale = rng.choice(list(SCALES))
-    histories = [random_history(rng, scale) for _ in range(3)]
+    histories = [make_history(rng, scale) for _ in range(3)]
 
     # Twentieths of a degree are often ties, and sevenths fall between the program's ticks.
     cases = []
     for history in histories:
         for _ in range(15):
-            truth = convert(Fraction(rng.randint(-420, 420), rng.choice([7, 20, 140])), rng.choice("CFR"), scale)
-            cases.append((history, truth, archive(history, truth, scale)))
+            _, count, _ = parse(history)
+            day = [
+                convert(Fraction(rng.randint(-420, 420), rng.choice([7, 20, 140])), rng.choice("CFR"), scale)
+                for _ in range(count)
+            ]
+            cases.append((history, sum(day) / count, archive(history, day, scale)))
 
     texts = [str(Decimal(value.numerator) / value.denominator) for _, _, value in cases]
     command = [os.environ["PROGRAM"], "readings", "-"] + [f"--history={each}" for each in histories]
@@ -94,19 +150,21 @@ def check_station(rng):
             assert Fraction(row["low"]) <= truth <= Fraction(row["high"]), (history, truth, row)
 
 
-def check_values(rng):
+def check_values(rng, make_history):
     scale = rng.choice(list(SCALES))
-    history = random_history(rng, scale)
+    history = make_history(rng, scale)
     low = Decimal(rng.randint(-30, 30)) / 10
     high = low + Decimal(rng.randint(0, 30)) / 10
     command = [os.environ["PROGRAM"], "values", f"--history={history}", f"--from={low}", f"--to={high}"]
     heading, *lines, footer = subprocess.run(command, capture_output=True, text=True, check=True).stdout.splitlines()
     assert heading == history
 
-    # Three steps of at most 2 degrees move a temperature by less than 15 on any scale.
-    size, first_scale, _ = next(steps_of(history))
-    first, last = (convert(Fraction(end), scale, first_scale) // size for end in [low - 15, high + 15])
-    produced = {archive(history, number * size, first_scale) for number in range(first, last + 1)}
+    # No step moves a temperature by more than its size, nor is any scale's degree three of another's.
+    (size, first_scale, _), count, later = parse(history)
+    reach = 3 * (size + sum(abs(step[0]) for step in later))
+    ends = [Fraction(low) - reach, Fraction(high) + reach]
+    first, last = (convert(end, scale, first_scale) * count // size for end in ends)
+    produced = {send(history, number * size) for number in range(first, last + 1)}
     expected = sorted(value for value in produced if Fraction(low) <= value <= Fraction(high))
 
     listed = [line.strip().split(f"{scale}  from ") for line in lines]
@@ -119,5 +177,6 @@ def check_values(rng):
 
 
 for seed in range(100):
-    check_station(random.Random(seed))
-    check_values(random.Random(seed))
+    for make_history in [random_history, averaged_or_corrected_history]:
+        check_station(random.Random(seed), make_history)
+        check_values(random.Random(seed), make_history)
