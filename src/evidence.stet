@@ -11,7 +11,7 @@
 
 part proofs/evidence
 
-import ./fractions { lowest_terms }
+import ./fractions { is_lowest, lowest_terms, lowest_terms_are_unique }
 import ./histories { History, Origin, produces, sent_through }
 import ./observations { Observation }
 import ./scales { Scale }
@@ -91,6 +91,11 @@ spec fn cycle_of(step: Step) -> Int {
   if step.rounding is :half_even { 2 * step.pitch() } else { step.pitch() }
 }
 
+// In Nths of a tick, for a mean of N.
+spec fn first_cycle_of(observed: Observation) -> Int {
+  if observed.count == 1 { cycle_of(observed.step) } else { observed.step.pitch() }
+}
+
 spec fn stages_repeat_after(stages: [Stage], length: Int) -> Bool {
   length > 0 and every stage in stages {
     if stage is :round(step) { length % cycle_of(step) == 0 }
@@ -99,9 +104,8 @@ spec fn stages_repeat_after(stages: [Stage], length: Int) -> Bool {
 
 // Every step rounds in the same way again, `length` ticks further on.
 spec fn repeats_after(history: History, length: Int) -> Bool {
-  Observation { step, count } = history.observed
-  first_cycle = if count == 1 { cycle_of(step) } else { step.pitch() }
-  (length * count) % first_cycle == 0 and stages_repeat_after(history.later, length)
+  (length * history.observed.count) % first_cycle_of(history.observed) == 0
+    and stages_repeat_after(history.later, length)
 }
 
 // How often a value appears counts for a history only if its pattern repeats within 1 °C, and the
@@ -153,6 +157,8 @@ fn cycle_length(step: Step) -> Int {
 
 // The fewest whole ticks after which the first step repeats, or the finer one that its mean makes.
 fn first_cycle_length(observed: Observation) -> Int {
+  claim result > 0 and (result * observed.count) % first_cycle_of(observed) == 0
+
   if observed.count == 1 { return cycle_length(observed.step) }
 
   lowest_terms(observed.step.pitch(), observed.count).0
@@ -160,8 +166,15 @@ fn first_cycle_length(observed: Observation) -> Int {
 
 // Returns none if the length is too large for an Int.
 fn pattern_length(first_cycle: Int, stages: [Stage]) -> Int? {
+  require first_cycle > 0
+  claim if result is some(found) {
+    found % first_cycle == 0 and stages_repeat_after(stages, found)
+  }
+
   var length = first_cycle
-  for stage in stages {
+  for at, stage in stages {
+    invariant length % first_cycle == 0 and stages_repeat_after(stages[..at], length)
+
     :round(step) = stage else continue
     cycle = cycle_length(step)
     length = try length.checked_mul(cycle / length.gcd(cycle))
@@ -258,10 +271,7 @@ pub fn scores(histories: [History], value: Int, stray_cost: Int, spread: Int) ->
       if must_tie(first, second, spread) { fits[one] == fits[other] }
     }
   } by {
-    prove produces(first, value) == produces(second, value)
-    if first.origin_of(value) is some(a) and second.origin_of(value) is some(b) {
-      prove trusted_width(first, value, a, spread) == trusted_width(second, value, b, spread)
-    }
+    tied_histories_fit_alike(first, second, value, spread)
   }
 
   weakest = try fits.filter_map(fit => fit).min()

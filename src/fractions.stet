@@ -1,8 +1,23 @@
 // A mean divides its step, and the parts needn't be a whole number of ticks.
 
+// The fraction can be written over `other` too.
+spec fn is_denominator(other: Int, numerator: Int, denominator: Int) -> Bool {
+  opaque
+  denominator > 0 and (numerator * other) % denominator == 0
+}
+
+pub spec fn is_lowest(terms: (Int, Int), numerator: Int, denominator: Int) -> Bool {
+  opaque
+  terms.1 > 0
+    and terms.0 * denominator == numerator * terms.1
+    and every smaller in 1..terms.1 { not is_denominator(smaller, numerator, denominator) }
+}
+
 // Returns the same fraction with the smallest denominator, which it finds by trying each in turn.
 pub fn lowest_terms(numerator: Int, denominator: Int) -> (Int, Int) {
   require denominator > 0
+  claim is_lowest(result, numerator, denominator)
+  claim result.0 * denominator == numerator * result.1 and result.1 > 0
 
   for smaller in 1..denominator {
     scaled = numerator * smaller
@@ -10,6 +25,30 @@ pub fn lowest_terms(numerator: Int, denominator: Int) -> (Int, Int) {
   }
 
   (numerator, denominator)
+}
+
+// If a/b is c/d, they have the same lowest terms.
+pub proof fn lowest_terms_are_unique(
+  a: Int,
+  b: Int,
+  c: Int,
+  d: Int,
+  one: (Int, Int),
+  other: (Int, Int),
+) {
+  require b > 0, d > 0, a * d == c * b, is_lowest(one, a, b), is_lowest(other, c, d)
+  claim one == other
+
+  no_terms_are_lower(a, b, c, d, one, other)
+  no_terms_are_lower(c, d, a, b, other, one)
+}
+
+proof fn no_terms_are_lower(a: Int, b: Int, c: Int, d: Int, one: (Int, Int), other: (Int, Int)) {
+  require b > 0, d > 0, a * d == c * b, is_lowest(one, a, b), is_lowest(other, c, d)
+  claim one.1 <= other.1 and other.0 * b == a * other.1
+
+  prove other.1 > 0 and other.0 * b == a * other.1
+  prove is_denominator(other.1, a, b)
 }
 
 expect lowest_terms(80, 24) == (10, 3) and lowest_terms(80, 7) == (80, 7)

@@ -4,7 +4,7 @@
 
 part proofs/histories
 
-import ./observations { Observation, may_read, mean_of }
+import ./observations { Day, Observation, mean_of, sum_read, true_mean }
 import ./scales { Scale }
 import ./stages { Stage, applied }
 import ./steps { Step, chosen_mark, position, rounded, rounding_keeps_marks, rounding_keeps_order }
@@ -48,10 +48,31 @@ spec fn total_correction(history: History) -> Int { history.later.sum(stage => s
 // value depends on the separate temperatures too.
 pub spec fn may_archive(history: History, temperature: Int, value: Int) -> Bool {
   opaque
-  any sum: Int {
-    may_read(history.observed, temperature - total_correction(history), sum)
-      and sent_through(history, sum) == value
+  any shown: Day {
+    shown.temperatures.size == history.observed.count
+      and true_mean(shown) + total_correction(history) == temperature
+      and sent_through(history, sum_read(history.observed.step, shown)) == value
   }
+}
+
+// Without a mean, that's just sending the one temperature through the history.
+pub proof fn one_reading_is_sent_through(history: History, temperature: Int, value: Int) {
+  require history.observed.count == 1
+
+  spec shown = temperature - total_correction(history)
+  claim may_archive(history, temperature, value)
+    == (after_stages(history.later, rounded(history.observed.step, shown)) == value)
+
+  step = history.observed.step
+  prove sent_through(history, chosen_mark(step, shown))
+    == after_stages(history.later, rounded(step, shown))
+  prove every day: Day {
+    if day.temperatures.size == 1 { sum_read(step, day) == chosen_mark(step, true_mean(day)) }
+  } by {
+    prove day.temperatures == [day.temperatures[0]]
+  }
+
+  prove true_mean(Day { temperatures: [shown], parts: 1 }) == shown
 }
 
 pub spec fn produces(history: History, value: Int) -> Bool {
@@ -139,6 +160,8 @@ pub fn History.origin_of(self, value: Int) -> Origin? {
       == (result is some(origin) and origin.first_sum <= sum <= origin.last_sum)
   }
 
+  claim (result is not none) == produces(self, value)
+
   // The range holds each temperature that could be archived as this value, and both its ends could.
   claim every temperature: Int {
     if may_archive(self, temperature, value) {
@@ -181,6 +204,20 @@ pub fn History.origin_of(self, value: Int) -> Origin? {
   span = Span {
     low: @observed.coldest_mean(first) + correction,
     high: @observed.warmest_mean(next - 1) + correction,
+  }
+
+  prove every day: Day {
+    (sent_through(self, sum_read(@observed.step, day)) == value)
+      == (first <= sum_read(@observed.step, day) < next)
+  } by {
+    only_later_sums_reach(self, value, first, sum_read(@observed.step, day))
+    only_later_sums_reach(self, value + 1, next, sum_read(@observed.step, day))
+  }
+
+  prove every temperature: Int {
+    if @observed.count == 1 and holds(span, temperature) { may_archive(self, temperature, value) }
+  } by {
+    no_gap_without_a_mean(self, span, temperature, value)
   }
 
   Origin { first_sum: first, last_sum: next - 1, span }

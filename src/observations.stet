@@ -2,7 +2,12 @@
 // Temperatures are in ticks. A sum adds up the numbers of the marks that were read, so with one
 // reading it's that mark's number.
 
-import ./scales { divide_ticks, tick_of }
+part proofs/observations
+
+import ./scales {
+  divide_ticks, even_ticks_carry_over, tick_is_exact, tick_of, ticks_add_up, ticks_divide_in_turn,
+  ticks_keep_order,
+}
 import ./steps { Step, chosen_mark }
 
 pub type Count = Int where 1 <= it <= 24
@@ -16,22 +21,25 @@ pub spec fn mean_of(observed: Observation, sum: Int) -> Int {
   observed.step.scale.zero + tick_of(sum * observed.step.pitch(), observed.count)
 }
 
-// Some separate temperatures have this mean, and their readings have this sum. Each is counted in
-// `parts` of a tick, so it can be any fraction at all.
-pub spec fn may_read(observed: Observation, mean: Int, sum: Int) -> Bool {
-  opaque
-  any parts: Int {
-    any temperatures: List<Int> {
-      parts > 0
-        and temperatures.size == observed.count
-        and tick_of(temperatures.sum(), parts * observed.count) == mean
-        and sum_read(observed.step, temperatures, parts) == sum
-    }
-  }
+// The separate temperatures behind one value. Each is counted in `parts` of a tick, so it can be
+// any fraction at all.
+pub spec data Day { temperatures: List<Int>, parts: Int } where parts > 0
+
+pub spec fn true_mean(day: Day) -> Int {
+  tick_of(day.temperatures.sum(), day.parts * day.temperatures.size)
 }
 
-spec fn sum_read(step: Step, temperatures: [Int], parts: Int) -> Int {
-  temperatures.sum(each => chosen_mark(step, tick_of(each, parts)))
+pub spec fn sum_read(step: Step, day: Day) -> Int {
+  day.temperatures.sum(each => chosen_mark(step, tick_of(each, day.parts)))
+}
+
+// Some day's temperatures have this mean, and their readings have this sum.
+pub spec fn may_read(observed: Observation, mean: Int, sum: Int) -> Bool {
+  any day: Day {
+    day.temperatures.size == observed.count
+      and true_mean(day) == mean
+      and sum_read(observed.step, day) == sum
+  }
 }
 
 pub fn Observation.mean(self, sum: Int) -> Int {
@@ -58,6 +66,14 @@ pub fn Observation.sum_from(self, temperature: Int) -> Int {
 // The coldest true mean behind a sum, for which each reading was rounded up as far as it can be.
 // All can be rounded up from halfway only if all can be above zero, or even, as the rule needs.
 pub fn Observation.coldest_mean(self, sum: Int) -> Int {
+  claim result == least_mean(self, sum)
+  claim may_read(self, result, sum) by { least_mean_is_reached(self, sum) }
+  claim every day: Day {
+    if day.temperatures.size == @count and sum_read(@step, day) >= sum { true_mean(day) >= result }
+  } by {
+    mean_is_bounded(self, day, sum)
+  }
+
   total = sum * @step.pitch()
   reach = @count * @step.pitch()
   halfway = total - reach / 2
@@ -74,6 +90,14 @@ pub fn Observation.coldest_mean(self, sum: Int) -> Int {
 
 // The warmest true mean behind a sum, for which each was rounded down as far as it can be.
 pub fn Observation.warmest_mean(self, sum: Int) -> Int {
+  claim result == most_mean(self, sum)
+  claim may_read(self, result, sum) by { most_mean_is_reached(self, sum) }
+  claim every day: Day {
+    if day.temperatures.size == @count and sum_read(@step, day) <= sum { true_mean(day) <= result }
+  } by {
+    mean_is_bounded(self, day, sum)
+  }
+
   total = sum * @step.pitch()
   reach = @count * @step.pitch()
   halfway = total + reach / 2

@@ -59,13 +59,15 @@ pub spec fn is_honest(offer: Offer, histories: [History], value: Int) -> Bool {
 fn every_proposal(histories: [History], value: Int) -> List<Proposal> {
   claim every proposal in result {
     is_exact(proposal, histories, value)
+      and produces(histories[proposal.history], value)
       and covers(proposal.origin.span, histories[proposal.history], value)
       and may_archive(histories[proposal.history], proposal.origin.span.low, value)
       and may_archive(histories[proposal.history], proposal.origin.span.high, value)
   }
 
   claim every at, history in histories {
-    if produces(history, value) {
+    if produces(history, value)
+        or any temperature: Int { may_archive(history, temperature, value) } {
       any proposal in result { proposal.history == at }
     }
   }

@@ -5,6 +5,8 @@
 // rounds. It's also a multiple of four, so every mark on a scale and every halfway point is an even
 // tick, and each odd tick can stand for all the real temperatures between its two neighbors.
 
+part proofs/scales
+
 pub type Degrees = Decimal(6)
 
 // A number that's small enough to be converted to ticks.
@@ -31,7 +33,14 @@ pub spec fn tick_of(total: Int, parts: Int) -> Int {
   if below * parts == total { below } else { below + 1 }
 }
 
-// Every step rounds the result just as it would the exact fraction.
+// That tick compares with each mark and halfway point just as the exact fraction does, so every
+// step rounds the two alike.
+pub proof fn tick_is_exact(total: Int, parts: Int, even: Int) {
+  require parts > 0, even % 2 == 0
+  claim (tick_of(total, parts) >= even) == (total >= even * parts)
+  claim (tick_of(total, parts) > even) == (total > even * parts)
+}
+
 pub fn divide_ticks(total: Int, parts: Int) -> Int {
   require parts > 0
   claim result == tick_of(total, parts)

@@ -36,3 +36,25 @@ proof fn finer_step_changes_nothing(fine: Step, coarse: Step, spread: Int) {
     prove length % fine.pitch() == 0 and length % coarse.pitch() == 0
   }
 }
+
+proof fn tied_histories_fit_alike(first: History, second: History, value: Int, spread: Int) {
+  require must_tie(first, second, spread)
+  require fit_of(first, value, spread) returns _, fit_of(second, value, spread) returns _
+  claim fit_of(first, value, spread) == fit_of(second, value, spread)
+
+  prove produces(first, value) == produces(second, value)
+
+  if first.origin_of(value) is some(a) and second.origin_of(value) is some(b) {
+    (one, other) = (trusted_width(first, value, a, spread), trusted_width(second, value, b, spread))
+    (count, other_count) = (first.observed.count, second.observed.count)
+    prove one * other_count == other * count
+    lowest_terms_are_unique(
+      one,
+      count,
+      other,
+      other_count,
+      lowest_terms(one, count),
+      lowest_terms(other, other_count),
+    )
+  }
+}

@@ -24,3 +24,26 @@ proof fn stages_end_on_a_mark(stages: [Stage], last: Step, temperature: Int) {
   first = stages.first() else return
   stages_end_on_a_mark(stages[1..], last, applied(first, temperature))
 }
+
+proof fn no_gap_without_a_mean(history: History, span: Span, temperature: Int, value: Int) {
+  require history.observed.count == 1, holds(span, temperature)
+  require may_archive(history, span.low, value), may_archive(history, span.high, value)
+  claim may_archive(history, temperature, value)
+
+  (step, error) = (history.observed.step, total_correction(history))
+  one_reading_is_sent_through(history, span.low, value)
+  one_reading_is_sent_through(history, temperature, value)
+  one_reading_is_sent_through(history, span.high, value)
+  rounding_keeps_order(step, span.low - error, temperature - error)
+  rounding_keeps_order(step, temperature - error, span.high - error)
+  stages_keep_order(
+    history.later,
+    rounded(step, span.low - error),
+    rounded(step, temperature - error),
+  )
+  stages_keep_order(
+    history.later,
+    rounded(step, temperature - error),
+    rounded(step, span.high - error),
+  )
+}
