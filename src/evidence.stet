@@ -13,7 +13,7 @@ part proofs/evidence
 
 import ./fractions { is_lowest, lowest_terms, lowest_terms_are_unique }
 import ./histories { History, Origin, produces, sent_through }
-import ./observations { Observation }
+import ./observations { Observation, mean_of }
 import ./scales { Scale }
 import ./stages { Stage }
 import ./steps { Rounding, Step, StepSize, chosen_mark, position, rounded }
@@ -142,13 +142,28 @@ spec fn are_equally_coarse(first: History, second: History) -> Bool {
 }
 
 // The two histories give the same values and have the same coarsest step, and neither favors a
-// value. So nothing in a series with this spread may tell them apart.
-pub spec fn must_tie(first: History, second: History, spread: Int) -> Bool {
+// value.
+spec fn leave_same_digits(first: History, second: History, spread: Int) -> Bool {
   opaque
   every value: Int { produces(first, value) == produces(second, value) }
     and are_equally_coarse(first, second)
     and favors_no_value(first, spread)
     and favors_no_value(second, spread)
+}
+
+// They're the same step, once a mean of N is counted as a step of 1/N the size.
+spec fn count_as_same_step(one: Observation, other: Observation) -> Bool {
+  opaque
+  one.step.scale == other.step.scale
+    and one.step.pitch() * other.count == other.step.pitch() * one.count
+    and first_cycle_of(one) * other.count == first_cycle_of(other) * one.count
+}
+
+// Nothing in a series with this spread may tell the two histories apart.
+pub spec fn must_tie(first: History, second: History, spread: Int) -> Bool {
+  opaque
+  leave_same_digits(first, second, spread)
+    or (count_as_same_step(first.observed, second.observed) and first.later == second.later)
 }
 
 fn cycle_length(step: Step) -> Int {
@@ -159,9 +174,8 @@ fn cycle_length(step: Step) -> Int {
 fn first_cycle_length(observed: Observation) -> Int {
   claim result > 0 and (result * observed.count) % first_cycle_of(observed) == 0
 
-  if observed.count == 1 { return cycle_length(observed.step) }
-
-  lowest_terms(observed.step.pitch(), observed.count).0
+  cycle = if observed.count == 1 { cycle_length(observed.step) } else { observed.step.pitch() }
+  lowest_terms(cycle, observed.count).0
 }
 
 // Returns none if the length is too large for an Int.
@@ -297,4 +311,19 @@ pub proof fn whole_degrees_must_tie(spread: Int) {
   // Both pairs tie for the same reason.
   finer_step_changes_nothing(fahrenheit, celsius, spread)
   finer_step_changes_nothing(nearest(0.5, :celsius), fahrenheit, spread)
+}
+
+// A mean has to tie with the finer step that it imitates, in any series, however its readings were
+// rounded and whatever was done afterward.
+pub proof fn mean_must_tie(averaged: History, finer: History, spread: Int) {
+  spec (step, fine) = (averaged.observed.step, finer.observed.step)
+
+  require averaged.observed.count > 1
+  require finer.observed == Observation { step: nearest(fine.size, step.scale) }
+  require fine.size.units * averaged.observed.count == step.size.units,
+    finer.later == averaged.later
+
+  claim must_tie(averaged, finer, spread)
+
+  prove count_as_same_step(averaged.observed, finer.observed)
 }

@@ -352,7 +352,11 @@ pub proof fn ties_are_kept(
     search.equal_scores_are_equally_plausible(
       found.scores, count, change_cost, margin, at, other, one,
     )
-    prove produces(candidates.histories[one], candidates.scale.ticks(each.value))
-      == produces(candidates.histories[other], candidates.scale.ticks(each.value))
+    evidence.tied_histories_give_same_values(
+      candidates.histories[one],
+      candidates.histories[other],
+      candidates.scale.ticks(each.value),
+      spread,
+    )
   }
 }

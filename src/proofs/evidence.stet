@@ -42,11 +42,15 @@ proof fn tied_histories_fit_alike(first: History, second: History, value: Int, s
   require fit_of(first, value, spread) returns _, fit_of(second, value, spread) returns _
   claim fit_of(first, value, spread) == fit_of(second, value, spread)
 
-  prove produces(first, value) == produces(second, value)
+  tied_histories_give_same_values(first, second, value, spread)
 
   if first.origin_of(value) is some(a) and second.origin_of(value) is some(b) {
     (one, other) = (trusted_width(first, value, a, spread), trusted_width(second, value, b, spread))
     (count, other_count) = (first.observed.count, second.observed.count)
+    if not leave_same_digits(first, second, spread) {
+      same_step_same_width(first, second, value, a, b, spread)
+    }
+
     prove one * other_count == other * count
     lowest_terms_are_unique(
       one,
@@ -57,4 +61,122 @@ proof fn tied_histories_fit_alike(first: History, second: History, value: Int, s
       lowest_terms(other, other_count),
     )
   }
+}
+
+pub proof fn tied_histories_give_same_values(
+  first: History,
+  second: History,
+  value: Int,
+  spread: Int,
+) {
+  require must_tie(first, second, spread)
+  claim produces(first, value) == produces(second, value)
+
+  if not leave_same_digits(first, second, spread) { same_step_same_values(first, second) }
+}
+
+proof fn same_step_same_mean(one: Observation, other: Observation, sum: Int) {
+  require count_as_same_step(one, other)
+  claim mean_of(one, sum) == mean_of(other, sum)
+
+  scales.equal_fractions_share_a_tick(
+    sum * one.step.pitch(),
+    one.count,
+    sum * other.step.pitch(),
+    other.count,
+  )
+}
+
+proof fn same_step_same_values(first: History, second: History) {
+  require count_as_same_step(first.observed, second.observed), first.later == second.later
+  claim every sum: Int { sent_through(first, sum) == sent_through(second, sum) } by {
+    same_step_same_mean(first.observed, second.observed, sum)
+  }
+}
+
+proof fn same_step_same_sums(first: History, second: History, value: Int) {
+  require count_as_same_step(first.observed, second.observed), first.later == second.later
+  claim if first.origin_of(value) returns some(a) and second.origin_of(value) returns some(b) {
+    a.first_sum == b.first_sum and a.last_sum == b.last_sum
+  }
+
+  same_step_same_values(first, second)
+}
+
+proof fn same_step_same_cycle(one: Observation, other: Observation) {
+  require count_as_same_step(one, other)
+  require first_cycle_length(one) returns _, first_cycle_length(other) returns _
+  claim first_cycle_length(one) == first_cycle_length(other)
+
+  (a, c) = (first_cycle_of(one), first_cycle_of(other))
+  lowest_terms_are_unique(
+    a,
+    one.count,
+    c,
+    other.count,
+    lowest_terms(a, one.count),
+    lowest_terms(c, other.count),
+  )
+}
+
+proof fn same_step_same_width(
+  first: History,
+  second: History,
+  value: Int,
+  a: Origin,
+  b: Origin,
+  spread: Int,
+) {
+  require count_as_same_step(first.observed, second.observed), first.later == second.later
+  require first.origin_of(value) returns _, second.origin_of(value) returns _
+  require first.origin_of(value) == a, second.origin_of(value) == b
+  require trusted_width(first, value, a, spread) returns _,
+    trusted_width(second, value, b, spread) returns _
+  claim trusted_width(first, value, a, spread) * second.observed.count
+    == trusted_width(second, value, b, spread) * first.observed.count
+
+  same_step_same_cycle(first.observed, second.observed)
+  limit = min(spread, longest_pattern)
+  prove repeats_within(first, limit) == repeats_within(second, limit)
+  if repeats_within(first, limit) {
+    same_step_same_sums(first, second, value)
+    same_step_same_fair_width(first, second, value, a, b)
+  } else {
+    same_step_is_no_coarser(first, second, coarsest_width(first), coarsest_width(second))
+    same_step_is_no_coarser(second, first, coarsest_width(second), coarsest_width(first))
+  }
+}
+
+proof fn same_step_same_fair_width(
+  first: History,
+  second: History,
+  value: Int,
+  a: Origin,
+  b: Origin,
+) {
+  require count_as_same_step(first.observed, second.observed), first.later == second.later
+  require a.last_sum == b.last_sum
+  require fair_width(first, value, a) returns _, fair_width(second, value, b) returns _
+  claim fair_width(first, value, a) * second.observed.count
+    == fair_width(second, value, b) * first.observed.count
+
+  same_step_same_mean(first.observed, second.observed, a.last_sum)
+  later = without_seams(first.later, first.observed.mean(a.last_sum))
+  prove later == without_seams(second.later, second.observed.mean(b.last_sum))
+  one = History { observed: first.observed, later }
+  other = History { observed: second.observed, later }
+  same_step_same_sums(one, other, value)
+  if one.origin_of(value) is some(origin) {
+    sums = origin.last_sum - origin.first_sum + 1
+    prove fair_width(first, value, a) == sums * first.observed.step.pitch()
+    prove fair_width(second, value, b) == sums * second.observed.step.pitch()
+    prove first.observed.step.pitch() * second.observed.count
+      == second.observed.step.pitch() * first.observed.count
+  }
+}
+
+proof fn same_step_is_no_coarser(first: History, second: History, one: Int, other: Int) {
+  require count_as_same_step(first.observed, second.observed), first.later == second.later
+  require is_coarsest(one, first), is_coarsest(other, second)
+  claim one * second.observed.count <= other * first.observed.count
 }

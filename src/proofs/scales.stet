@@ -43,3 +43,16 @@ pub proof fn ticks_divide_in_turn(total: Int, parts: Int, count: Int) {
   tick_is_exact(tick_of(total, parts), count, below)
   tick_is_exact(tick_of(total, parts), count, below + 2)
 }
+
+pub proof fn equal_fractions_share_a_tick(a: Int, b: Int, c: Int, d: Int) {
+  require b > 0, d > 0, a * d == c * b
+  claim tick_of(a, b) == tick_of(c, d)
+
+  below = 2 * tick_of(a, b).floor_div(2)
+  prove (a - below * b) * d == (c - below * d) * b
+  prove (a - (below + 2) * b) * d == (c - (below + 2) * d) * b
+  tick_is_exact(a, b, below)
+  tick_is_exact(a, b, below + 2)
+  tick_is_exact(c, d, below)
+  tick_is_exact(c, d, below + 2)
+}
