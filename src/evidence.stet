@@ -278,7 +278,6 @@ pub fn scores(histories: [History], value: Int, stray_cost: Int, spread: Int) ->
   }
 
   fits = histories.map(history => fit_of(history, value, spread))
-  prove every at, history in histories { (fits[at] is not none) == produces(history, value) }
 
   prove every one, first in histories {
     every other, second in histories {
@@ -324,6 +323,4 @@ pub proof fn mean_must_tie(averaged: History, finer: History, spread: Int) {
     finer.later == averaged.later
 
   claim must_tie(averaged, finer, spread)
-
-  prove count_as_same_step(averaged.observed, finer.observed)
 }

@@ -47,7 +47,6 @@ proof fn no_terms_are_lower(a: Int, b: Int, c: Int, d: Int, one: (Int, Int), oth
   require b > 0, d > 0, a * d == c * b, is_lowest(one, a, b), is_lowest(other, c, d)
   claim one.1 <= other.1 and other.0 * b == a * other.1
 
-  prove other.1 > 0 and other.0 * b == a * other.1
   prove is_denominator(other.1, a, b)
 }
 

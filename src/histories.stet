@@ -66,11 +66,6 @@ pub proof fn one_reading_is_sent_through(history: History, temperature: Int, val
   step = history.observed.step
   prove sent_through(history, chosen_mark(step, shown))
     == after_stages(history.later, rounded(step, shown))
-  prove every day: Day {
-    if day.temperatures.size == 1 { sum_read(step, day) == chosen_mark(step, true_mean(day)) }
-  } by {
-    prove day.temperatures == [day.temperatures[0]]
-  }
 
   prove true_mean(Day { temperatures: [shown], parts: 1 }) == shown
 }
@@ -191,7 +186,6 @@ pub fn History.origin_of(self, value: Int) -> Origin? {
   next = @first_sum_reaching(value + 1)
   prove every sum: Int { (sent_through(self, sum) == value) == (first <= sum < next) } by {
     only_later_sums_reach(self, value, first, sum)
-    only_later_sums_reach(self, value + 1, next, sum)
   }
 
   if first >= next { return none }
@@ -204,14 +198,6 @@ pub fn History.origin_of(self, value: Int) -> Origin? {
   span = Span {
     low: @observed.coldest_mean(first) + correction,
     high: @observed.warmest_mean(next - 1) + correction,
-  }
-
-  prove every day: Day {
-    (sent_through(self, sum_read(@observed.step, day)) == value)
-      == (first <= sum_read(@observed.step, day) < next)
-  } by {
-    only_later_sums_reach(self, value, first, sum_read(@observed.step, day))
-    only_later_sums_reach(self, value + 1, next, sum_read(@observed.step, day))
   }
 
   prove every temperature: Int {

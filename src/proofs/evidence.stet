@@ -24,7 +24,6 @@ proof fn finer_step_changes_nothing(fine: Step, coarse: Step, spread: Int) {
   prove every value: Int {
     if produces(converted, value) { produces(direct, value) }
   } by {
-    histories.values_are_marks(converted, value)
     prove sent_through(direct, chosen_mark(coarse, value)) == value
   }
 
@@ -32,7 +31,6 @@ proof fn finer_step_changes_nothing(fine: Step, coarse: Step, spread: Int) {
   prove every length: Int {
     if repeats_after(converted, length) { length > Scale.celsius.ticks(1) }
   } by {
-    prove converted.later[0] == :round(coarse)
     prove length % fine.pitch() == 0 and length % coarse.pitch() == 0
   }
 }

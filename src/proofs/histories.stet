@@ -20,7 +20,6 @@ proof fn stages_end_on_a_mark(stages: [Stage], last: Step, temperature: Int) {
   spec value = after_stages(stages, temperature)
   claim if stages.last() == :round(last) { rounded(last, value) == value }
 
-  rounding_keeps_marks(last, chosen_mark(last, temperature))
   first = stages.first() else return
   stages_end_on_a_mark(stages[1..], last, applied(first, temperature))
 }
@@ -32,8 +31,6 @@ proof fn no_gap_without_a_mean(history: History, span: Span, temperature: Int, v
 
   (step, error) = (history.observed.step, total_correction(history))
   one_reading_is_sent_through(history, span.low, value)
-  one_reading_is_sent_through(history, temperature, value)
-  one_reading_is_sent_through(history, span.high, value)
   rounding_keeps_order(step, span.low - error, temperature - error)
   rounding_keeps_order(step, temperature - error, span.high - error)
   stages_keep_order(

@@ -42,11 +42,9 @@ spec fn most_mean(observed: Observation, sum: Int) -> Int {
 
 proof fn one_reading_is_bounded(step: Step, temperature: Int, number: Int) {
   claim (chosen_mark(step, temperature) == number)
-      == (least_total(step, 1, number)
-        <= temperature - step.scale.zero
-        <= most_total(step, 1, number)) by {
-    cases step.rounding
-  }
+    == (least_total(step, 1, number)
+      <= temperature - step.scale.zero
+      <= most_total(step, 1, number))
 }
 
 proof fn total_is_bounded(step: Step, day: Day) {
@@ -86,7 +84,6 @@ proof fn bounds_add_up(step: Step, count: Int, sum: Int, number: Int) {
     >= high + next_high + if high % 2 != 0 and next_high % 2 != 0 { 1 } else { 0 }
 
   edges_are_even(step, count, sum)
-  edges_are_even(step, 1, number)
 }
 
 proof fn edges_are_even(step: Step, count: Int, sum: Int) {
@@ -101,7 +98,6 @@ proof fn mean_is_bounded(observed: Observation, day: Day, sum: Int) {
   Observation { step, count } = observed
   total = tick_of(day.temperatures.sum(), day.parts) - count * step.scale.zero
   total_is_bounded(step, day)
-  bounds_keep_order(step, count, sum, sum_read(step, day))
   bounds_keep_order(step, count, sum_read(step, day), sum)
   ticks_divide_in_turn(day.temperatures.sum(), day.parts, count)
   even_ticks_carry_over(step.scale.zero, total, count)
@@ -144,28 +140,22 @@ proof fn some_day_has(
   rest = (usual - nudge) * count + nudge
   nudges = other_nudge + (count - 1) * nudge
   edge = other - other_nudge + (count - 1) * (usual - nudge)
-  prove ((count - 1) * (usual - nudge)) % 2 == 0
   nudged_edge(other - other_nudge, other_nudge, count)
   nudged_edge(usual - nudge, nudge, count)
   nudged_edge(edge, nudges, count)
 
   day = Day { temperatures: repeated_after(first, rest, count - 1), parts: count }
   repeats_add_up(step, first, rest, count - 1, count)
-  prove day.temperatures.sum() == edge * count + nudges
-  prove tick_of(day.temperatures.sum(), count) == step.scale.zero * count + total
   ticks_divide_in_turn(day.temperatures.sum(), count, count)
   even_ticks_carry_over(step.scale.zero, total, count)
+
+  // So this is the day that the claim asks for.
   prove true_mean(day) == step.scale.zero + tick_of(total, count) and sum_read(step, day) == sum
 }
 
 proof fn nudged_edge(edge: Int, nudge: Int, parts: Int) {
   require edge % 2 == 0, parts > 0, -parts <= nudge <= parts
   claim tick_of(edge * parts + nudge, parts) == edge + max(-1, min(nudge, 1))
-
-  even_ticks_carry_over(edge, nudge, parts)
-  tick_is_exact(nudge, parts, -2)
-  tick_is_exact(nudge, parts, 0)
-  tick_is_exact(nudge, parts, 2)
 }
 
 spec fn repeated_after(first: Int, rest: Int, times: Int) -> [Int] {

@@ -14,10 +14,6 @@ pub proof fn ticks_add_up(one: Int, other: Int, parts: Int) {
   claim if first % 2 == 0 or second % 2 == 0 { error == 0 } else { -1 <= error <= 1 }
 
   below = 2 * first.floor_div(2) + 2 * second.floor_div(2)
-  tick_is_exact(one, parts, 2 * first.floor_div(2))
-  tick_is_exact(one, parts, 2 * first.floor_div(2) + 2)
-  tick_is_exact(other, parts, 2 * second.floor_div(2))
-  tick_is_exact(other, parts, 2 * second.floor_div(2) + 2)
   tick_is_exact(one + other, parts, below)
   tick_is_exact(one + other, parts, below + 2)
   tick_is_exact(one + other, parts, below + 4)
@@ -27,7 +23,6 @@ pub proof fn even_ticks_carry_over(even: Int, rest: Int, parts: Int) {
   require parts > 0, even % 2 == 0
   claim tick_of(even * parts + rest, parts) == even + tick_of(rest, parts)
 
-  tick_is_exact(even * parts, parts, even)
   ticks_add_up(even * parts, rest, parts)
 }
 
@@ -37,11 +32,9 @@ pub proof fn ticks_divide_in_turn(total: Int, parts: Int, count: Int) {
 
   below = 2 * tick_of(total, parts * count).floor_div(2)
   tick_is_exact(total, parts * count, below)
-  tick_is_exact(total, parts * count, below + 2)
   tick_is_exact(total, parts, below * count)
   tick_is_exact(total, parts, (below + 2) * count)
   tick_is_exact(tick_of(total, parts), count, below)
-  tick_is_exact(tick_of(total, parts), count, below + 2)
 }
 
 pub proof fn equal_fractions_share_a_tick(a: Int, b: Int, c: Int, d: Int) {
@@ -49,10 +42,7 @@ pub proof fn equal_fractions_share_a_tick(a: Int, b: Int, c: Int, d: Int) {
   claim tick_of(a, b) == tick_of(c, d)
 
   below = 2 * tick_of(a, b).floor_div(2)
-  prove (a - below * b) * d == (c - below * d) * b
-  prove (a - (below + 2) * b) * d == (c - (below + 2) * d) * b
   tick_is_exact(a, b, below)
   tick_is_exact(a, b, below + 2)
-  tick_is_exact(c, d, below)
   tick_is_exact(c, d, below + 2)
 }
