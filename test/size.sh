@@ -20,3 +20,8 @@ echo "876,000 values took $(( $(date +%s) - start )) s for both commands"
 
 test "$(awk '$2 == "best" { printf "%s ", $1 }' report)" = "1F/0.1C 0.1C "
 test "$(wc -l < readings.csv)" -eq 876001
+
+# Means and corrections among the candidates don't displace the true histories.
+"$PROGRAM" periods series.csv -H 0.1C -H 1F/0.1C -H 1F/mean3/0.1C -H 1F/mean23/+0.5F/0.1C \
+  -H 1F/0.1C/-0.3C/0.1C > report
+test "$(awk '$2 == "best" { printf "%s ", $1 }' report)" = "1F/0.1C 0.1C "
