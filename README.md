@@ -13,7 +13,21 @@ degrees, then converted and rounded to Celsius tenths. The scales are `C`, `F`, 
 `K`. A step rounds to the nearest mark, with halves away from zero, unless it ends in `:half-up`,
 `:half-down`, `:half-even`, `:truncate`, `:floor` or `:ceiling`, as in `0.5R/1F/0.1C:truncate`.
 
-Give each with `-H`, or give `--histories` a file like [examples/histories.txt](examples/histories.txt).
+**Means.** `1F/mean3/0.1C` is three readings, each to whole Fahrenheit degrees, averaged exactly, then
+converted and rounded to tenths. A history may have one mean, of 2 to 24 readings, straight after its
+first step, which can't be `:truncate`. The digits can't give the separate readings, so you're offered
+their sum: `sum 151F`, or `sum 19.9C to 20.1C` for those and every sum between. The range is for the
+mean of the true temperatures. Every reading may have been rounded the same way, so averaging doesn't
+narrow it: `sum 109F` of two readings means 54 °F to 55 °F. Readings that were converted and rounded
+before they were averaged can't be described, and neither can a weighted mean.
+
+**Corrections.** A step that begins with `+` or `-` adds that amount exactly, and rounds nothing, as in
+`1F/+0.5F/0.1C` or `1F/0.1C/-0.3C/0.1C`. It's a difference, so `+0.9F`, `+0.5C` and `+0.5K` add the
+same. Corrections are taken to be right, so the range moves by their total, while the reading or sum
+stays what the observer wrote down. Under `1F/+0.5F/0.1C`, 12.5 comes from `54F`, and means 54 °F to
+55 °F. A history may have several, and a mean too, but has to begin and end with a step that rounds.
+
+Give each history with `-H`, or give `--histories` a file like [examples/histories.txt](examples/histories.txt).
 Both can be repeated. The histories all have to end in the archive's scale.
 
 ## Commands
@@ -59,7 +73,8 @@ inside those limits, such as -99 in Fahrenheit, goes unnoticed.
 
 `low` to `high` holds the true temperature if any history on that row is the true one. `outer_low`
 to `outer_high` holds it if any candidate is, and so doesn't depend on the periods. Both are in the
-archive's scale, and cover rounding alone, not a faulty thermometer or a slip of the pen.
+archive's scale, and cover rounding and the history's corrections, not any other fault of the
+thermometer or a slip of the pen.
 
 **`values`** lists what each history can produce.
 
@@ -88,6 +103,10 @@ the middle half of the explained values spans the pattern. Otherwise each value 
 gets the width of its coarsest step. So `1C` and `1F/1C`, whose pattern is 5 °C long, always tie, and
 so do `1F` and `0.5C/1F`. `0.1C` and `0.1F/0.1C`, whose pattern is 0.5 °C long, are told apart.
 
+For widths, patterns, coarsest steps and ties, a first step and its mean of N count as one step of 1/N
+the size, with no rounding word. A correction changes which values appear, but adds nothing to a
+pattern's length, and is never the coarsest step. Neither costs a history any odds.
+
 The odds assume that values are independent, and that within a degree the weather favors no
 temperature over its neighbors. One value that's repeated very often, such as an undeclared gap
 marker, can still sway the short patterns, and a stuck thermometer can look like a coarse scale. Use
@@ -102,11 +121,12 @@ Proved, in exact whole-number arithmetic, for every run that finishes:
 - **Verdicts.** Each value that was read ends up as explained, unfit or missing, unchanged and in the
   file's order. A number is explained exactly when a candidate can produce it and it isn't below
   absolute zero. Every history that you give is a candidate, once it has been parsed.
-- **Readings.** Each reading that's offered gives the archived value through its history, and no
-  other reading under that history does.
+- **Readings.** Each reading or sum that's offered gives the archived value through its history, and
+  no other under that history does.
 - **Ranges.** A value's range is the narrowest that holds every temperature that an offered history
-  would archive as that value, and its outer range is the same for all the candidates. Temperatures
-  are counted in steps of 1/144,000,000 °C. Rounding for print widens each end by under a thousandth.
+  could archive as that value, and its outer range is the same for all the candidates. Under a mean,
+  that's every true mean, whatever fractions the separate temperatures were. Ranges are counted in
+  steps of 1/144,000,000 °C. Rounding for print widens each end by under a thousandth.
 - **Periods.** Each explained value is in exactly one period. By the values' scores and the odds that
   were given, no other division of the series is better. A period lists exactly the histories that
   fit it best, tie or come close. Missing and unfit values have no effect on the scores.
@@ -116,6 +136,7 @@ Proved, in exact whole-number arithmetic, for every run that finishes:
 - **Ties.** Whatever the series and the odds, `1C` and `1F/1C` tie in every period that lists either,
   and a value that's offered one is offered the other. So do `1F` and `0.5C/1F`, and any two histories
   that give the same values and have the same coarsest step, where neither's frequencies count.
+  So does any mean with the finer step that it imitates, such as `1F/mean2/0.1C` with `0.5F/0.1C`.
 - **Gap markers.** A line is written on standard error exactly when some explained value is below
   -90 °C or above 60 °C, besides any other warnings. What that line says is only tested.
 - **`values`.** It writes a line for every value in the window that a history can produce, and for no
@@ -134,11 +155,12 @@ Only tested:
 - The scores, against measured widths, that frequencies do count for a short pattern, measuring the
   middle half of the values, and that equal odds give equal scores. It's proved that a history pays
   the stray odds for a value that it can't produce.
+- That `0.1C` ties with `0.1C/mean3/0.1C`, or any other count, where their frequencies count.
 - The leeway of each change, against trying every place.
 - That the candidates' order doesn't decide between divisions that tie.
 
-The tests use made-up stations with known histories, and check the printed readings, ranges and
-`values` against a separate implementation in exact fractions. No real archive has been tried. A
+The tests use made-up stations with known histories, and check the printed readings, sums, ranges
+and `values` against a separate implementation in exact fractions. No real archive has been tried. A
 century of hourly values against eight histories takes about two seconds and 500 MB.
 
 Checked at run time: overflow, indexes, and that the scores and odds are fit for the search. It isn't
