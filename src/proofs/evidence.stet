@@ -45,7 +45,13 @@ proof fn tied_histories_fit_alike(first: History, second: History, value: Int, s
   if first.origin_of(value) is some(a) and second.origin_of(value) is some(b) {
     (one, other) = (trusted_width(first, value, a, spread), trusted_width(second, value, b, spread))
     (count, other_count) = (first.observed.count, second.observed.count)
-    if not leave_same_digits(first, second, spread) {
+
+    // Saying which kind of tie it is saves the prover a long search.
+    unfold must_tie(first, second, spread)
+    if leave_same_digits(first, second, spread) {
+      unfold leave_same_digits(first, second, spread)
+      prove is_coarsest(one, first) and is_coarsest(other, second)
+    } else {
       same_step_same_width(first, second, value, a, b, spread)
     }
 
@@ -68,6 +74,7 @@ pub proof fn tied_histories_give_same_values(
   spread: Int,
 ) {
   require must_tie(first, second, spread)
+  require Int.min_value() <= value <= Int.max_value()
   claim produces(first, value) == produces(second, value)
 
   if not leave_same_digits(first, second, spread) { same_step_same_values(first, second) }
