@@ -1,7 +1,11 @@
 # Notes
 
 ## Open questions
-None.
+- Is a margin that reaches the range's farther end what your calibration needs? The ticket's examples
+  take half the width, but their values are in the middle of their ranges, and most aren't. 12.2 under
+  1F/0.1C means 11.944 to 12.500, and half that width, 12.2 ± 0.278, would leave out a true 12.49,
+  against rule 2. So it gets 0.300, which goes past the nearer end. Margins that your spreadsheet
+  worked out as half the width will be smaller than these.
 
 ## Rules that must always hold
 1. Every reading or sum that I'm offered gives my archived value exactly when it's sent through
@@ -21,6 +25,11 @@ None.
 8. No value below -90 °C or above 60 °C is explained without a warning.
 9. Whatever the series and the odds, a mean ties with the finer step that it imitates, as
    1F/mean2/0.1C does with 0.5F/0.1C, and a value that's offered one is offered the other.
+10. With `--plus-minus`, every value that has a range gets both margins, and its outer margin is never
+    the smaller. My archived value ± a margin holds the whole of its range, and no smaller margin
+    with three decimal places does.
+11. `--plus-minus` only adds its two columns. The rows, their other cells, the warnings and the exit
+    code are the same with it as without it.
 
 ## Other rules
 - Exact ties are always reported. So is whatever comes close, which means within 100 to 1 of the
@@ -70,6 +79,8 @@ None.
   it's offered every candidate that can.
 - "53.9F to 54.1F" means those two readings and every mark of the first step between them. A sum is
   written in the same way, with the first step's decimal places.
+- A margin is measured to the ends as they're printed, and rounded up if the archived value has more
+  than three decimal places.
 - The final digit is the one in the finest decimal place that any candidate ends with.
 - A history's pattern is as long as the least common multiple of its steps, with a half-even step
   counted at twice its size. A surplus or lack of zeros never counts, so 1C and 1C:truncate tie.
