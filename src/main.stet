@@ -28,9 +28,12 @@ data Options {
 }
 
 type Command =
-  | periods(series: cli.FileOrDash, Inquiry)   // report the likely periods, and what fits nothing
-  | readings(series: cli.FileOrDash, Inquiry)  // print each value's readings and ranges, as CSV
-  | values(Window)                             // list the values that each history can produce
+  // report the likely periods, and what fits nothing
+  | periods(series: cli.FileOrDash, Inquiry)
+  // print each value's readings and ranges, as CSV
+  | readings(series: cli.FileOrDash, Inquiry, Columns)
+  // list the values that each history can produce
+  | values(Window)
 
 data Inquiry {
   column: Text?,               // the column of values, if there are more than two columns
@@ -39,6 +42,10 @@ data Inquiry {
   change_odds: Odds = 10_000,  // the odds against a change of practice at any one value
   stray_odds: Odds = 1000,     // the odds against a value that its period's history can't produce
   close_odds: Odds = 100,      // report every explanation that the best beats by at most these odds
+}
+
+data Columns {
+  plus_minus: Bool,  // add each range's margin, from the archived value to its farther end
 }
 
 data Window {
@@ -145,9 +152,9 @@ fn run(options: Options) {
       found = investigate(file, inquiry, candidates)
       print(add => add(report.text(found, candidates)))
     }
-    :readings(file, inquiry) => {
+    :readings(file, inquiry, columns) => {
       found = investigate(file, inquiry, candidates)
-      print(add => readings.write(found, candidates, add))
+      print(add => readings.write(found, candidates, columns.plus_minus, add))
 
       // The table usually goes to a file, where these would be easy to miss.
       if not found.unfit.is_empty() {

@@ -10,10 +10,14 @@ import ./scales { Degrees, Scale, with_places }
 import ./series { Entry }
 import ./steps { Step }
 
-const header: List<Text> = [
-  "line", "label", "archived", "status", "period", "low", "high", "outer_low", "outer_high",
-  "readings",
-]
+fn headings(has_margins: Bool) -> List<Text> {
+  var names: List<Text> = [
+    "line", "label", "archived", "status", "period", "low", "high", "outer_low", "outer_high",
+  ]
+  if has_margins { names.append(["plus_minus", "outer_plus_minus"]) }
+  names.push("readings")
+  names
+}
 
 // A span's ends in thousandths of a degree, rounded outward.
 fn bounds(span: Span, scale: Scale) -> (Degrees, Degrees) {
@@ -26,17 +30,31 @@ fn bounds(span: Span, scale: Scale) -> (Degrees, Degrees) {
   (down.reading(down.round(span.low)), up.reading(up.round(span.high)))
 }
 
+// The distance from a value to the farther end of its printed range, rounded up to thousandths.
+// Half the width would fall short, since a value is seldom in the middle of its range.
+fn margin(value: Degrees, span: Span, scale: Scale) -> Degrees {
+  (low, high) = bounds(span, scale)
+  Degrees.units(max(value - low, high - value).units.ceil_div(1000) * 1000)
+}
+
 fn first_cells(entry: Entry, status: Str) -> List<Text> {
   ["{entry.line}", entry.label, entry.archived, status]
 }
 
-fn explained_cells(value: Explained, candidates: Candidates) -> List<Text> {
+fn explained_cells(value: Explained, candidates: Candidates, has_margins: Bool) -> List<Text> {
   var cells = first_cells(value.entry, if value.is_stray { "stray" } else { "fits" })
   cells.push("{value.period + 1}")
-  for span in [value.offer.range, value.offer.outer_range] {
+  spans = [value.offer.range, value.offer.outer_range]
+  for span in spans {
     (low, high) = bounds(span, candidates.scale)
     cells.push(with_places(low, 3))
     cells.push(with_places(high, 3))
+  }
+
+  if has_margins {
+    for span in spans {
+      cells.push(with_places(margin(value.value, span, candidates.scale), 3))
+    }
   }
 
   readings = value.offer.proposals.map(proposal => {
@@ -66,14 +84,21 @@ fn in_file_order(findings: Findings) -> List<(Int, Place)> {
   places
 }
 
-pub fn write(findings: Findings, candidates: Candidates, add: fn([u8]) fails io.Error) {
+pub fn write(
+  findings: Findings,
+  candidates: Candidates,
+  has_margins: Bool,
+  add: fn([u8]) fails io.Error,
+) {
+  header = headings(has_margins)
+
   // A writer for spreadsheets would put a quote mark before some archived values.
   var writer = csv.Writer.for_programs(',', line_ending: :lf)
   writer.write_row(header)
   add(writer.take_text())
   for (_, place) in in_file_order(findings) {
     var cells = match place {
-      :explained(at) => explained_cells(findings.explained[at], candidates)
+      :explained(at) => explained_cells(findings.explained[at], candidates, has_margins)
       :unfit(at) => first_cells(findings.unfit[at].entry, "unfit: {findings.unfit[at].flaw.reason}")
       :missing(at) => first_cells(findings.missing[at], "missing")
     }
