@@ -819,3 +819,32 @@ test "only readings takes --plus-minus" with scenarios {
     expect run_command("readings --help").stdout.contains("--plus-minus")
   })
 }
+
+type Transcribed = number(Tenths) | other(Cell)
+type Transcript = List<Transcribed> where it.size <= 12
+
+test "--plus-minus only adds its two columns" (transcript: Transcript) with scenarios {
+  lines = transcript.map(line => match line {
+    :number(tenths) => "{Degrees.units(tenths * 100_000)}"
+    :other(cell) => "{cell.written}"
+  })
+
+  input = each("", "temp\n-99.9\n") + lines.join("\n")
+  command = "readings - " + each(
+    "-H 1F/0.1C -H 0.5C:floor",
+    "--histories histories -H 1C --stray-odds 2 --close-odds 1 --change-odds 10",
+    "-H 1F/mean3/-0.3C/0.1C --column temp --label temp --missing -99.9",
+  )
+  with_tool(() => {
+    plain = run_command(command, input: input)
+    added = run_command("{command} --plus-minus", input: input)
+    expect added.exit_code == plain.exit_code and added.stderr == plain.stderr
+
+    rows = csv.rows(added.stdout, ',')
+    expect rows.map(row => row[..9] + row[11..]) == csv.rows(plain.stdout, ',')
+    for row in rows {
+      has_range = row[5] != ""
+      expect (row[9] != "") == has_range and (row[10] != "") == has_range
+    }
+  })
+}

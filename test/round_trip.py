@@ -8,6 +8,7 @@ import io
 import math
 import os
 import random
+import re
 import subprocess
 from decimal import Decimal
 from fractions import Fraction
@@ -120,6 +121,20 @@ def check_narrowest(low, high, histories, value, scale):
         ), (low, high, histories, value)
 
 
+def check_margin(text, low, high, value):
+    assert re.fullmatch(r"\d+\.\d{3}", text), text
+    margin = Fraction(text)
+    for tried in [margin, margin - Fraction(1, 1000)]:
+        holds_range = value - tried <= Fraction(low) and Fraction(high) <= value + tried
+        assert holds_range == (tried == margin), (text, low, high, value)
+    return margin
+
+
+def read_table(command, texts):
+    output = subprocess.run(command, input="\n".join(texts), capture_output=True, text=True, check=True).stdout
+    return list(csv.DictReader(io.StringIO(output)))
+
+
 def check_station(rng, make_history):
     scale = rng.choice(list(SCALES))
     histories = [make_history(rng, scale) for _ in range(3)]
@@ -137,8 +152,7 @@ def check_station(rng, make_history):
 
     texts = [str(Decimal(value.numerator) / value.denominator) for _, _, value in cases]
     command = [os.environ["PROGRAM"], "readings", "-"] + [f"--history={each}" for each in histories]
-    output = subprocess.run(command, input="\n".join(texts), capture_output=True, text=True, check=True).stdout
-    rows = list(csv.DictReader(io.StringIO(output)))
+    rows = read_table(command, texts)
     assert [row["archived"] for row in rows] == texts
 
     for row, (history, truth, value) in zip(rows, cases):
@@ -148,6 +162,13 @@ def check_station(rng, make_history):
         check_narrowest(row["outer_low"], row["outer_high"], histories, value, scale)
         if history in offered:
             assert Fraction(row["low"]) <= truth <= Fraction(row["high"]), (history, truth, row)
+
+    with_margins = read_table(command + ["--plus-minus"], texts)
+    for row, (_, truth, value) in zip(with_margins, cases):
+        margin = check_margin(row.pop("plus_minus"), row["low"], row["high"], value)
+        outer_margin = check_margin(row.pop("outer_plus_minus"), row["outer_low"], row["outer_high"], value)
+        assert margin <= outer_margin and abs(truth - value) <= outer_margin, (truth, row)
+    assert with_margins == rows
 
 
 def check_values(rng, make_history):

@@ -21,6 +21,9 @@ echo "876,000 values took $(( $(date +%s) - start )) s for both commands"
 test "$(awk '$2 == "best" { printf "%s ", $1 }' report)" = "1F/0.1C 0.1C "
 test "$(wc -l < readings.csv)" -eq 876001
 
+"$PROGRAM" readings series.csv --histories histories --plus-minus > margins.csv
+cut -d , -f 1-9,12- margins.csv | cmp - readings.csv
+
 # Means and corrections don't displace the true histories. The mean of 23 gives every tenth, in a
 # pattern of 5 °C, so it has to tie with 0.1C.
 "$PROGRAM" periods series.csv -H 0.1C -H 1F/0.1C -H 1F/mean3/0.1C -H 1F/mean23/+0.5F/0.1C \
