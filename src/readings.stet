@@ -4,8 +4,9 @@ import csv
 import io
 import ./candidates { Candidates }
 import ./findings { Explained, Findings }
-import ./histories { Span }
+import ./histories { Span, may_archive }
 import ./notation { history_text, readings_text }
+import ./proposals { is_honest }
 import ./scales { Degrees, Scale, with_places }
 import ./series { Entry }
 import ./steps { Step }
@@ -30,11 +31,39 @@ fn bounds(span: Span, scale: Scale) -> (Degrees, Degrees) {
   (down.reading(down.round(span.low)), up.reading(up.round(span.high)))
 }
 
+// The value, plus or minus this many millionths, holds both ends.
+spec fn reaches(value: Degrees, millionths: Int, ends: (Degrees, Degrees)) -> Bool {
+  value.units - millionths <= ends.0.units and ends.1.units <= value.units + millionths
+}
+
 // The distance from a value to the farther end of its printed range, rounded up to thousandths.
 // Half the width would fall short, since a value is seldom in the middle of its range.
 fn margin(value: Degrees, span: Span, scale: Scale) -> Degrees {
+  claim result.units % 1000 == 0
+  claim reaches(value, result.units, bounds(span, scale))
+  claim not reaches(value, result.units - 1000, bounds(span, scale))
+
   (low, high) = bounds(span, scale)
   Degrees.units(max(value - low, high - value).units.ceil_div(1000) * 1000)
+}
+
+// No temperature that could have been archived as a value lies outside its margin, and its outer
+// margin is never the smaller. `findings.investigate` claims that every offer is honest.
+pub proof fn margins_are_honest(value: Explained, candidates: Candidates, temperature: Int) {
+  spec (histories, scale) = (candidates.histories, candidates.scale)
+  spec archived = scale.ticks(value.value)
+
+  require is_honest(value.offer, histories, archived)
+
+  spec inner = margin(value.value, value.offer.range, scale).units * scale.ticks_per_millionth
+  spec outer = margin(value.value, value.offer.outer_range, scale).units * scale.ticks_per_millionth
+  claim 0 <= inner <= outer
+  claim every at, history in histories {
+    if may_archive(history, temperature, archived) {
+      archived - outer <= temperature <= archived + outer
+        and if value.offer.includes(at) { archived - inner <= temperature <= archived + inner }
+    }
+  }
 }
 
 fn first_cells(entry: Entry, status: Str) -> List<Text> {
