@@ -76,6 +76,19 @@ to `outer_high` holds it if any candidate is, and so doesn't depend on the perio
 archive's scale, and cover rounding and the history's corrections, not any other fault of the
 thermometer or a slip of the pen.
 
+With `--plus-minus`, `readings` also gives each range as `archived` ± a margin, in the archive's scale.
+Missing and unfit values have none.
+
+    $ printf '10.0\n12.2\n' | tmp/detective readings - -H 1F/0.1C --plus-minus
+    line,label,archived,status,period,low,high,outer_low,outer_high,plus_minus,outer_plus_minus,readings
+    1,,10.0,fits,1,9.722,10.278,9.722,10.278,0.278,0.278,50F by 1F/0.1C
+    2,,12.2,fits,1,11.944,12.500,11.944,12.500,0.300,0.300,54F by 1F/0.1C
+
+A margin reaches the farther end of its range, so that no possible temperature is left out. That's half
+the width if the value is in the middle, as 10.0 is. Otherwise it's more, and goes past the nearer end.
+Under `0.1C:floor`, 12.2 means 12.200 to 12.300 and gets 0.100, so the margin doesn't show that the
+archive runs cold.
+
 **`values`** lists what each history can produce.
 
     $ tmp/detective values -H 1F/0.1C --from 10 --to 12
@@ -127,6 +140,9 @@ Proved, in exact whole-number arithmetic, for every run that finishes:
   could archive as that value, and its outer range is the same for all the candidates. Under a mean,
   that's every true mean, whatever fractions the separate temperatures were. Ranges are counted in
   steps of 1/144,000,000 °C. Rounding for print widens each end by under a thousandth.
+- **Margins.** The archived value ± its margin holds every temperature that an offered history could
+  archive as that value. The outer margin does so for all the candidates, and is never the smaller.
+  Each is the smallest, in thousandths, that reaches both ends of its range as rounded for print.
 - **Periods.** Each explained value is in exactly one period. By the values' scores and the odds that
   were given, no other division of the series is better. A period lists exactly the histories that
   fit it best, tie or come close. Missing and unfit values have no effect on the scores.
@@ -152,6 +168,7 @@ Only tested:
   row looks like a header, labels, line numbers and the notation for histories.
 - The options, the other warnings and all printing, including the counts of final digits. Generated lists
   go through the whole program, and every line has to come out as it was written.
+- That `--plus-minus` prints both margins for every value that has a range, and changes nothing else.
 - The scores, against measured widths, that frequencies do count for a short pattern, measuring the
   middle half of the values, and that equal odds give equal scores. It's proved that a history pays
   the stray odds for a value that it can't produce.
@@ -159,9 +176,9 @@ Only tested:
 - The leeway of each change, against trying every place.
 - That the candidates' order doesn't decide between divisions that tie.
 
-The tests use made-up stations with known histories, and check the printed readings, sums, ranges
-and `values` against a separate implementation in exact fractions. No real archive has been tried. A
-century of hourly values against eight histories takes about two seconds and 500 MB.
+The tests use made-up stations with known histories, and check the printed readings, sums, ranges,
+margins and `values` against a separate implementation in exact fractions. No real archive has been
+tried. A century of hourly values against eight histories takes about two seconds and 500 MB.
 
 Checked at run time: overflow, indexes, and that the scores and odds are fit for the search. It isn't
 proved that those checks never fail. If one did, the program would stop with a panic.
