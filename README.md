@@ -127,10 +127,12 @@ the outer range where that matters.
 
 ## What's proved, and what's tested
 Proved, in exact whole-number arithmetic, for every run that finishes:
-- **Reading the file.** If a file is accepted, each row's value is kept as it was written, except
-  that the first row may be a header. Unless you name a column, a header is flagged for a warning,
-  except in a table where it has no digit and the next label has. Values come from a `--label`
-  column only if `--column` names it too. The proof relies on the claims of Stet's csv package.
+- **Reading the file.** Each row's value is kept as it was written, though the first row may be taken
+  for a header. That's proved from the point where Stet's csv package has split the file into cells.
+  Choosing the separator is only tested, and a wrong choice can turn `12,2` into `2`.
+- **Headers.** Unless you give `--column` or `--label`, a header is marked for a warning, except in a
+  table where it has no digit and the label below it has one. Values come from a `--label` column
+  only if `--column` names it too.
 - **Verdicts.** Each value that was read ends up as explained, unfit or missing, unchanged and in the
   file's order. A number is explained exactly when a candidate can produce it and it isn't below
   absolute zero. Every history that you give is a candidate, once it has been parsed.
@@ -152,14 +154,19 @@ Proved, in exact whole-number arithmetic, for every run that finishes:
 - **Ties.** Whatever the series and the odds, `1C` and `1F/1C` tie in every period that lists either,
   and a value that's offered one is offered the other. So do `1F` and `0.5C/1F`, and any two histories
   that give the same values and have the same coarsest step, where neither's frequencies count.
-  So does any mean with the finer step that it imitates, such as `1F/mean2/0.1C` with `0.5F/0.1C`.
+  A mean ties with the finer step that it imitates if the same steps follow both, as in
+  `1F/mean2/0.1C` and `0.5F/0.1C`.
 - **Gap markers.** A line is written on standard error exactly when some explained value is below
   -90 °C or above 60 °C, besides any other warnings. What that line says is only tested.
 - **`values`.** It writes a line for every value in the window that a history can produce, and for no
   other. Each history's values rise, and each has exactly its readings.
 
 Those proofs stop at the numbers: they don't cover the text that's printed, or that the command line
-reaches them intact. They compare scores, and don't say that the scores are good statistics.
+reaches them intact.
+
+It isn't proved that the true history is offered, even if it's a candidate. The proofs compare scores,
+and the scores can mislead: a long series of `0.5F/mean3/0.1C` loses to `0.1F/mean3/0.1C`. A value's
+range and margin can then miss the truth. Its outer range and outer margin still hold it.
 
 Only tested:
 - Finding the separator, telling it from a decimal comma, and noticing that quotation marks have
