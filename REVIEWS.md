@@ -76,3 +76,77 @@ The rest are gaps that README.md or NOTES.md names. None gives a warning.
 6. **An empty line in a plain list** gets no row, and isn't counted as missing. If it stood for a
    missing day, margins that are pasted back beside the list are a row out from there on.
 7. **A margin hides a one-sided range.** 12.2 under 0.1C:floor means 12.200 to 12.300, and gets 0.100.
+
+## 2027-01-08, at f5f65f7
+Three more bugs. The first two give wrong ranges with no warning, on uncommon input, and the third is
+small. The code is as the last review found it, so that review's bugs and questions still stand.
+
+### What was tried
+- 1,500 random reports from `periods`, against a new model in exact fractions: the best division, ties,
+  odds behind, "may have begun", counts of strays and digits, and the warning. Also 312 windows of
+  `values`. All matched. The model takes its scoring from NOTES.md, so it can't see bug 1.
+- 414 made-up stations of twenty years without means, in archives of every scale, each among some 30
+  to 90 candidates. The true history was offered for every value, and three stations got a false change.
+- Practices that change each week, month or year, or are mixed. Slips of the pen, a narrow tropical
+  climate, and a true history that isn't a candidate. 169 pairs that differ only in a first `:half-even`.
+- Files and spellings of histories, options before and after the command, repeated options, spellings
+  of gap markers, ditto marks and terminal escapes.
+- 828 candidates with many ties, 876,000 values with `--change-odds 1`, two million lines of `values`,
+  and a year of rows quoted into one cell. Each took six seconds or less. Nothing panicked.
+
+### Bugs
+**1. A history that fits exactly as well as the best is left out, if its first step is `:half-even`.**
+This series is the readings from 0.0C to 19.8C, in fifths and over again, printed in half degrees:
+
+    awk 'BEGIN { for (i = 0; i < 365; i++) printf "%.1f\n", int(i % 100 * 0.4 + 0.5) / 2 }' |
+      tmp/main periods - -H 0.2C/0.5C -H 0.2C:half-up/0.5C -H 0.2C:half-even/0.5C
+
+- Right: all three tie. They give each value from the same readings, with the same printed range, so
+  no series can tell them apart. SPEC.md says "Histories that fit equally well are all reported", and
+  so does rule 3 of NOTES.md. `values` shows that each one's pattern repeats after exactly 1 °C, so by
+  README.md the frequencies count for all three.
+- Seen: the first two tie, and the third isn't mentioned, even under "Also possible".
+- It can cost the true range. Twenty made-up years of 0.2C:half-even/0.5C, against that and
+  0.2C:floor/0.5C, were offered only the second, in five trials of five. About 1,470 of the 7,300
+  ranges missed the truth. With `:half-up` as the candidate instead, none did.
+- It broke 7 of the 169 pairs, all with a first step of 0.2C or 0.2F, as in 0.2F/0.5F and 0.2F/0.2C.
+- The program does follow the line of NOTES.md that counts a half-even step at twice its size. For a
+  first step, that line disagrees with the rules above.
+
+**2. A file of histories with comments and CR line endings loses every history but the first.**
+
+    printf '0.1C # tenths\r1F/0.1C # Fahrenheit\r' > tmp/histories
+    printf '10.0\n10.6\n11.1\n11.7\n12.2\n' | tmp/main readings - --histories tmp/histories
+
+- Right: use both, or refuse the file, as the program does without the comments, and as it does a
+  series with these old Macintosh line endings. The outer range is meant to cover every candidate.
+- Seen: every value `fits` 0.1C alone, with exit code 0 and nothing on standard error. Even the outer
+  range of 12.2 is 12.150 to 12.250, where it should be 11.944 to 12.500.
+
+**3. "Never seen" doesn't own up to leaving out values with more than six decimal places.**
+
+    printf '10.0\n6.15\n12.199999809\n10.5\n' | tmp/main periods - -H 0.1C
+
+- Right: "leaving out 2 values with more decimal places".
+- Seen: "leaving out 1 value". Twenty years of tenths that were exported from 32-bit floats get
+  "Never seen: 1 2 3 4 6 7 8 9" with no such remark, though 5,849 values were left out. They're still
+  listed as unfit, and the period gets its warning.
+
+### For the owner to decide
+None of these gives a warning. Each is 7,300 made-up values against the example histories, except the last.
+
+1. **A coarser practice that isn't a candidate looks like a perfect fit.** Whole Réaumur, 1R/0.1C, is
+   called 0.5R/0.1C, in one period with no strays. Half of the ranges miss the truth, and so do 42% of
+   the outer ranges. So it goes for 2F/0.1C and 1R/1F/0.1C. README.md only promises ranges for
+   candidates, but half of the values that the winner can produce never appeared. Should that bring the
+   warning that the true history may not be a candidate?
+2. **Mixed practices get the finer one's range.** A Sunday observer in 1C among weekdays in 0.1C is
+   one period of 0.1C, and about 940 of the 1,043 Sundays' ranges miss. An observer of tenths who rounds
+   three readings in ten to half degrees has about 1,730 miss. The outer range held.
+3. **One candidate in hundredths wipes out every table of digits.** With `-H 0.25C` added, a period of
+   1F/0.1C shows 7,300 zeros and "Never seen: 1 2 3 4 5 6 7 8 9", and its missing 5 can't be seen.
+   That follows NOTES.md's rule for the final digit.
+4. **A candidate that wins nowhere can add false changes.** With a slip in one value of fifty, 1F/0.1C
+   made 1 to 3 periods in five trials. With `-H 0.01C` added it made 3 to 7, and 0.01C was best in none.
+5. **Unfit values between two periods count toward neither's warning.** 500 values of 1F/0.1C, 500 that
+   fit nothing and 500 of 0.5C make two clean periods. The 500 are counted at the top, and listed.
