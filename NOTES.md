@@ -1,11 +1,7 @@
 # Notes
 
 ## Open questions
-- Is a margin that reaches the range's farther end what your calibration needs? The ticket's examples
-  take half the width, but their values are in the middle of their ranges, and most aren't. 12.2 under
-  1F/0.1C means 11.944 to 12.500, and half that width, 12.2 ± 0.278, would leave out a true 12.49,
-  against rule 2. So it gets 0.300, which goes past the nearer end. Margins that your spreadsheet
-  worked out as half the width will be smaller than these.
+None.
 
 ## Rules that must always hold
 1. Every reading or sum that I'm offered gives my archived value exactly when it's sent through
