@@ -12,6 +12,11 @@ fn refusal(message: Str) -> CommandResult {
   CommandResult { exit_code: 1, stderr: "detective: {message}\n" }
 }
 
+fn expect_refusal(outcome: CommandResult, words: Str) {
+  expect outcome.exit_code == 1 and outcome.stdout == ""
+  expect outcome.stderr.contains(words)
+}
+
 test "values lists what each history can produce" with scenarios {
   stdout = """
     0.5R/1C:truncate
@@ -417,6 +422,19 @@ test "a comma in a heading doesn't split the values at their decimal commas" wit
       "-: the commas look like decimal commas, so write points. If they separate columns, give --column"
     )
   })
+}
+
+test "a table isn't split at its decimal commas because one line is unlike the rest"
+    with scenarios {
+  input = each(
+    "Wien, Hohe Warte\n1871-01-01;12,2\n1871-01-02;-3,3\n",
+    "Datum;Temperatur, °C\n1871-01-01;12,2\n1871-01-02;-3,3\nQuelle: Jahrbuch, Wien\n",
+    "Datum;Temperatur, °C\n1871-01-01;12,2\n1871-01-02 -3,3\n1871-01-03;10,6\n",
+    "|Temperatur, °C\n1871-01-01|12,2\n1871-01-02|-3,3\n",
+    "|Temperatur, °C\n1871-01-01| 12,2 \n1871-01-02| -3,3 \n",
+  )
+  command = "{each("periods", "readings")} - -H 0.1C"
+  with_tool(() => expect_refusal(run_command(command, input: input), "decimal commas"))
 }
 
 type Tenths = Int where -400 <= it <= 400
