@@ -77,6 +77,58 @@ test "another separator doesn't displace the comma unless it's inside every line
   expect contents(text, Layout { column: "t" }) == [:number(2), :number(2)]
 }
 
+type Tenths = Int where -400 <= it <= 400
+type SomeTenths = List<Tenths> where 3 <= it.size <= 6
+
+fn with_commas(values: [Tenths]) -> List<Text> {
+  values.map(tenths => (F64(tenths) / 10.0).to_fixed(1).replace(".", ","))
+}
+
+// The parts of a transcribed table. A semicolon stands for its separator, and # for a value.
+table TopLine | text: Str {
+  header      | "Datum;Temperatur, °C"
+  tight       | "Datum;Temp,°C"
+  unnamed     | ";Temperatur, °C"
+  title       | "Wien, Hohe Warte"
+  tight_title | "\u{feff}\nWien,Stadt"
+}
+
+table RowShape | text: Str {
+  dated        | "1871-01-01;#"
+  undated      | ";#"
+  closed       | ";Jan 1;#;"
+  value_first  | "#;1871"
+}
+
+table OddLine | text: Str {
+  empty       | ""
+  source      | "Quelle: Jahrbuch, Wien"
+  mistyped    | "1871-01-02:-3,3"
+  gap         | "1871-01-02;NA"
+}
+
+test "a table with decimal commas is read whole or refused, whatever else is in it" (
+  values: SomeTenths,
+  top: TopLine,
+  shape: RowShape,
+  odd: OddLine,
+  place: u8,
+) {
+  padding = each("", " ")
+  cells = with_commas(values).map(cell => "{padding}{cell}{padding}")
+
+  // The separator is guessed from the first 20 rows, so a long table may fare differently.
+  var rows = List.filled(each(1, 10), cells).join([]).map(cell => shape.text.replace("#", cell))
+  rows.insert(Int(place) % (rows.size + 1), odd.text)
+  text = "{top.text}\n{rows.join("\n")}\n".replace(";", each(";", "\t", "|"))
+
+  parsed = parse(text.replace("\n", each("\n", "\r\n")), Layout {}) catch _ { return }
+  for entry in parsed.entries {
+    expect entry.archived == "NA"
+      or cells.any(cell => entry.archived == cell or entry.label == cell.trim())
+  }
+}
+
 test "a remark may run over several lines, and its row is flagged" {
   parsed = parse("t,sky\n1,fog\n2,\"fog,\nthen rain\"\n3,\"\"\"\"\n", Layout { column: "t" })
   expect parsed.entries.map(entry => entry.line) == [2, 3, 5] and parsed.joined_lines == [3]
