@@ -50,6 +50,9 @@ None.
 - A row that quotation marks run over several lines gets a warning. A ditto mark has to be written
   as CSV has it, `""""`, and a lone `"` is refused.
 - A comma separates columns only if no other separator is inside the first line and on all the rest.
+- Unless a column is named, a file that would be split at commas is refused if most rows, when cut at
+  their semicolons, tabs and bars, have a cell that's one number with a decimal comma.
+- "Most rows" is over half of them, leaving out the header and empty lines.
 - If most rows read as one number with a decimal comma, as `12,2` and `1871,54` do, and no column is
   named, there's a warning. Under a header such as `Temp, °C`, with its space, the file is refused.
 - A comma inside a value is a decimal comma, which a plain list has to quote.

@@ -39,6 +39,7 @@ pub type Problem =
   | which_column
   | only_labels
   | decimal_commas
+  | other_separator
   | unknown_column(Text)
   | repeated_column(Text)
   | ragged_row(line: Int)
@@ -51,6 +52,7 @@ Problem is Shown {
       :which_column => "there are more than two columns, so name the values' with --column"
       :only_labels => "every column is a label, so name the values' with --column"
       :decimal_commas => "the commas look like decimal commas, so write points. If they separate columns, give --column"
+      :other_separator => "the commas look like decimal commas, so name each column on the first line, and use one separator on every line. If the commas separate columns, give --column"
       :unknown_column(name) => "no column is called {name}"
       :repeated_column(name) => "more than one column is called {name}"
       :ragged_row(line) => "line {line} doesn't have as many cells as the first line"
@@ -59,6 +61,9 @@ Problem is Shown {
     }
   }
 }
+
+// A user who names a column has seen the header, so there's no doubt about the layout.
+fn Layout.names_a_column(self) -> Bool { @column is not none or not @labels.is_empty() }
 
 // Transcriptions often have a decimal comma, or a printer's minus sign.
 fn plain_spelling(cell: Str) -> Text { cell.trim().replace(",", ".").replace("\u{2212}", "-") }
@@ -179,6 +184,25 @@ fn note_line_breaks(row: [Text], line: Int, separator: u8, edit joined_lines: Li
   }
 }
 
+// Whether the text is one number with a decimal comma, such as 12,2.
+fn is_comma_number(text: Str) -> Bool {
+  (_, some(fraction)) = text.cut(',') else return false
+  has_digit(fraction) and plain_spelling(text).to_float() is not none
+}
+
+const other_separators = ascii_set(";\t|")
+
+// Whether cutting the line at another separator would leave such a number, as in 1871-01-01;12,2.
+fn has_comma_cell(line: Str) -> Bool {
+  line.find_in(other_separators) is not none
+    and line.split_in(other_separators).any(cell => is_comma_number(cell))
+}
+
+// Whether over half of the rows pass the test. An empty line isn't a row.
+fn most_rows(lines: [Str], passes: fn(Str) -> Bool) -> Bool {
+  lines.count(line => passes(line)) > lines.count(line => not line.is_empty()) / 2
+}
+
 // Whether the label and the value could be the two halves of a number such as 12,2.
 fn may_be_split_number(entry: Entry) -> Bool {
   whole = entry.label.words().last() else return false
@@ -254,9 +278,15 @@ pub fn parse(text: Str, layout: Layout) -> Series {
 
   note_line_breaks(reader.row, reader.line, separator, edit series.joined_lines)
   first_row = reader.row
+  has_header = layout.is_header(first_row)
+  lines = text.lines()
+  body = if has_header { lines[reader.line..] } else { lines[..] }
+  if separator == ',' and not layout.names_a_column() and most_rows(body, has_comma_cell) {
+    fail Problem.other_separator
+  }
+
   columns = layout.columns(first_row)
   first = layout.entry(columns, first_row, reader.line)
-  has_header = layout.is_header(first_row)
   if not has_header { series.entries.push(first) }
 
   spec skipped = 1 - series.entries.size
@@ -275,8 +305,7 @@ pub fn parse(text: Str, layout: Layout) -> Series {
     series.entries.push(layout.entry(columns, reader.row, reader.line))
   }
 
-  // A user who names a column has seen the header, so there's no doubt about the layout.
-  if layout.column is not none or not layout.labels.is_empty() { return series }
+  if layout.names_a_column() { return series }
 
   if has_header and not is_plainly_header(first_row, series.entries) {
     series.doubtful_header = first

@@ -129,6 +129,24 @@ test "a table with decimal commas is read whole or refused, whatever else is in 
   }
 }
 
+test "a table is refused for its decimal commas if over half of its rows have them" {
+  rows = each("a;1,2", "a;1,2\n\n\nb|\u{2212}3,4\nc,5.0", "a\t12,199999809", "a;1,2\nb;3,4\nc")
+  expect contents("day,t\n{rows}") fails Problem.other_separator
+  expect contents("day,t\na;1,2\nb,3.0\n") == [:number(2), :number(3)]
+}
+
+test "another separator in the rows is harmless if it leaves no number with a decimal comma" {
+  row = each("a;1,2.0", "a;b,2", "1;1871-01-01,2", "\"a;1\",2", "a;1, 2", "1,\t2")
+  parsed = parse("day,t\n{row}\n{row}\n", Layout {})
+  expect parsed.entries.map(entry => entry.content) == [:number(2), :number(2)]
+  expect not parsed.has_doubtful_commas
+}
+
+test "naming a column lets commas separate columns, whatever is in the rows" {
+  layout = each(Layout { column: "t" }, Layout { labels: ["day"] })
+  expect contents("day,t\nJan;1,2\n", layout) == [:number(2)]
+}
+
 test "a remark may run over several lines, and its row is flagged" {
   parsed = parse("t,sky\n1,fog\n2,\"fog,\nthen rain\"\n3,\"\"\"\"\n", Layout { column: "t" })
   expect parsed.entries.map(entry => entry.line) == [2, 3, 5] and parsed.joined_lines == [3]
