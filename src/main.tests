@@ -437,6 +437,22 @@ test "a table isn't split at its decimal commas because one line is unlike the r
   with_tool(() => expect_refusal(run_command(command, input: input), "decimal commas"))
 }
 
+test "a space after each value doesn't hide its decimal comma" with scenarios {
+  stdout = """
+    line,label,archived,status,period,low,high,outer_low,outer_high,readings
+    2,12,2 ,fits,1,1.950,2.050,1.950,2.050,2.0C by 0.1C
+    3,-3,3 ,fits,1,2.950,3.050,2.950,3.050,3.0C by 0.1C
+
+    """
+  stderr = "detective: the commas were taken to separate columns, and not for decimal commas\n"
+  command = "readings - -H 0.1C"
+  with_tool(() => {
+    expect_refusal(run_command(command, input: "Temperatur, °C\n12,2 \n-3,3 \n"), "decimal commas")
+    expect run_command(command, input: "Temp,°C\n12,2 \n-3,3 \n")
+      == CommandResult { stdout, stderr }
+  })
+}
+
 type Tenths = Int where -400 <= it <= 400
 type FewTenths = List<Tenths> where 1 <= it.size <= 4
 
