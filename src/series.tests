@@ -147,6 +147,48 @@ test "naming a column lets commas separate columns, whatever is in the rows" {
   expect contents("day,t\nJan;1,2\n", layout) == [:number(2)]
 }
 
+table Padding | text: Str {
+  bare        | ""
+  space       | " "
+  spaces      | "   "
+  no_break    | "\u{a0}"
+}
+
+// What comes before the value on a line of a list.
+table Lead  | text: Str {
+  nothing   | ""
+  date      | "1871-01-01 "
+  semicolon | "1871-01-01;"
+}
+
+// What an export may write after the tenths.
+table Tail | text: Str {
+  nothing  | ""
+  noise    | "00000191"
+  exponent | "0E+00"
+}
+
+type Listed { lead: Lead, left: Padding, value: Tenths, tail: Tail, right: Padding }
+type SomeListed = List<Listed> where 1 <= it.size <= 5
+
+test "a list with decimal commas is refused or doubted, however its lines are written" (
+  listed: SomeListed,
+) {
+  rows = listed.map(row => {
+    number = "{with_commas([row.value])[0]}{row.tail.text}"
+    "{row.lead.text}{row.left.text}{number}{row.right.text}\n"
+  })
+
+  is_table = listed.count(row => row.lead is :semicolon) * 2 > listed.size
+  (spaced, tight) = ("Temp, °C\n{rows.join("")}", "Temp,°C\n{rows.join("")}")
+  if is_table {
+    expect contents(each(spaced, tight)) fails
+  } else {
+    expect contents(spaced) fails Problem.decimal_commas
+    expect parse(tight, Layout {}).has_doubtful_commas
+  }
+}
+
 test "a remark may run over several lines, and its row is flagged" {
   parsed = parse("t,sky\n1,fog\n2,\"fog,\nthen rain\"\n3,\"\"\"\"\n", Layout { column: "t" })
   expect parsed.entries.map(entry => entry.line) == [2, 3, 5] and parsed.joined_lines == [3]
