@@ -26,6 +26,8 @@ None.
     with three decimal places does.
 11. `--plus-minus` only adds its two columns. The rows, their other cells, the warnings and the exit
     code are the same with it as without it.
+12. If most rows have decimal commas, in a list or between semicolons, tabs or bars, and I name no
+    column, the file is never split at those commas in silence.
 
 ## Other rules
 - Exact ties are always reported. So is whatever comes close, which means within 100 to 1 of the
@@ -55,6 +57,8 @@ None.
 - "Most rows" is over half of them, leaving out the header and empty lines.
 - If most rows read as one number with a decimal comma, as `12,2` and `1871,54` do, and no column is
   named, there's a warning. Under a header such as `Temp, °C`, with its space, the file is refused.
+  Rows with such a cell, or that end in such a number after a space, count too. Spaces of any kind
+  around the number make no difference, nor do its decimal places. `12, 2` and a bare `,2` don't count.
 - A comma inside a value is a decimal comma, which a plain list has to quote.
 - A blank, NA and NaN are missing values.
 - A value below absolute zero fits no history, so an undeclared -9999 is listed and not explained.

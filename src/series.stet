@@ -184,10 +184,10 @@ fn note_line_breaks(row: [Text], line: Int, separator: u8, edit joined_lines: Li
   }
 }
 
-// Whether the text is one number with a decimal comma, such as 12,2.
+// Whether the text is one number with a decimal comma, such as 12,2, whatever spaces are around it.
 fn is_comma_number(text: Str) -> Bool {
   (_, some(fraction)) = text.cut(',') else return false
-  has_digit(fraction) and plain_spelling(text).to_float() is not none
+  has_digit(fraction) and plain_spelling(unicode.trim(text)).to_float() is not none
 }
 
 const other_separators = ascii_set(";\t|")
@@ -205,9 +205,11 @@ fn most_rows(lines: [Str], passes: fn(Str) -> Bool) -> Bool {
 
 // Whether the label and the value could be the two halves of a number such as 12,2.
 fn may_be_split_number(entry: Entry) -> Bool {
-  whole = entry.label.words().last() else return false
-  entry.archived.parse_digits(10) is not none
-    and Degrees.read(plain_spelling("{whole},{entry.archived}")) is not none
+  whole = unicode.words(entry.label).last() else return false
+
+  // The second test leaves out a timestamp such as 18710101070000.
+  is_comma_number("{whole},{entry.archived}")
+    and Degrees.read(plain_spelling("{whole},0")) is not none
 }
 
 // A file's rows, as the csv package defines them. A cell is its bytes.
@@ -312,8 +314,12 @@ pub fn parse(text: Str, layout: Layout) -> Series {
   }
 
   if separator == ',' {
-    series.has_doubtful_commas =
-      series.entries.count(entry => may_be_split_number(entry)) > series.entries.size / 2
+    // A table's rows count too, since a file may mix them with a list's.
+    doubted = series.entries.count(entry => {
+      may_be_split_number(entry) or has_comma_cell(lines[entry.line - 1])
+    })
+
+    series.has_doubtful_commas = doubted > series.entries.size / 2
 
     // A space after the header's comma alone shows that it's one heading, as in "Temp, °C".
     if series.has_doubtful_commas and first.archived.starts_with(" ") {

@@ -67,7 +67,7 @@ test "whole degrees beside whole labels are read, and doubted unless a column is
   expect contents(text) == [:number(54), :number(55)] and parse(text, Layout {}).has_doubtful_commas
   expect not parse(text.replace("temp", " temp"), Layout { column: "temp" }).has_doubtful_commas
   expect not parse(
-    "day, temp\n{each("1871-01-01,54", "1,12.2", "1, 54")}",
+    "day, temp\n{each("1871-01-01,54", "18710101070000,54", "1,12.2", "1, 54", "1, 54 ", ",54")}",
     Layout {},
   ).has_doubtful_commas
 }
@@ -187,6 +187,11 @@ test "a list with decimal commas is refused or doubted, however its lines are wr
     expect contents(spaced) fails Problem.decimal_commas
     expect parse(tight, Layout {}).has_doubtful_commas
   }
+}
+
+test "neither many decimal places nor a mix of layouts hides decimal commas" {
+  rows = each(" 0,000000191", "1871-01-01;12,2\n1871-01-02 -3,3")
+  expect contents("Temp, °C\n{rows}") fails Problem.decimal_commas
 }
 
 test "a remark may run over several lines, and its row is flagged" {
