@@ -453,6 +453,17 @@ test "a space after each value doesn't hide its decimal comma" with scenarios {
   })
 }
 
+test "a list that's refused for its decimal commas is told so" with scenarios {
+  (input, message) = each(
+    ("12,2\n12,8\n", "the first line has to name the columns. If it does, give --column"),
+    ("temp\n12,2\n12,8\n", "line 2 doesn't have as many cells as the first line"),
+  )
+  with_tool(() => {
+    expect run_command("readings - -H 0.1C", input: input)
+      == refusal("-: {message}. If the commas are decimal commas, write points")
+  })
+}
+
 type Tenths = Int where -400 <= it <= 400
 type FewTenths = List<Tenths> where 1 <= it.size <= 4
 
