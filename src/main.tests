@@ -500,6 +500,24 @@ test "a list is never split at its decimal commas without a word" (values: FewTe
   })
 }
 
+type FewWhole = List<u8> where it.size <= 4
+
+test "a refused list is told of decimal commas just when most of its rows have them" (
+  values: FewTenths,
+  whole: FewWhole,
+) with scenarios {
+  (heading, options) =
+    each(("", ""), ("Temp\n", ""), ("Temp\n", " --column Temp"), ("Temp, °C, Wien\n", ""))
+  padding = each("", " ")
+  rows = (written(values, ",") + whole.map(degrees => "{degrees}")).sorted()
+  input = heading + rows.map(row => "{padding}{row}{padding}\n\n").join("")
+  with_tool(() => {
+    outcome = run_command("readings - -H 0.1C{options}", input: input)
+    expect outcome.exit_code == 1 and outcome.stdout == ""
+    expect outcome.stderr.contains("decimal commas") == (values.size > whole.size)
+  })
+}
+
 test "two ditto marks don't swallow the row between them" with scenarios {
   input = "day,temp,sky\n1,12.2,fog\n2,12.8,\"\n3,13.3,\"\n4,13.9,rain\n"
   with_tool(() => {
