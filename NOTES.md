@@ -59,6 +59,8 @@ None.
   named, there's a warning. Under a header such as `Temp, °C`, with its space, the file is refused.
   Rows with such a cell, or that end in such a number after a space, count too. Spaces of any kind
   around the number make no difference, nor do its decimal places. `12, 2` and a bare `,2` don't count.
+- If a file is refused for its header or a row's length, and most rows are one number with a decimal
+  comma, the message mentions decimal commas as well, even if a column is named.
 - A comma inside a value is a decimal comma, which a plain list has to quote.
 - A blank, NA and NaN are missing values.
 - A value below absolute zero fits no history, so an undeclared -9999 is listed and not explained.

@@ -44,6 +44,7 @@ pub type Problem =
   | repeated_column(Text)
   | ragged_row(line: Int)
   | ditto_mark(line: Int)
+  | from_decimal_commas(Problem)  // one that they would explain
 
 Problem is Shown {
   fn text(self) -> LogLine {
@@ -58,6 +59,7 @@ Problem is Shown {
       :ragged_row(line) => "line {line} doesn't have as many cells as the first line"
       :ditto_mark(line) =>
         "line {line} has a lone quotation mark, which would join it to later lines"
+      :from_decimal_commas(problem) => "{problem}. If the commas are decimal commas, write points"
     }
   }
 }
@@ -203,6 +205,14 @@ fn most_rows(lines: [Str], passes: fn(Str) -> Bool) -> Bool {
   lines.count(line => passes(line)) > lines.count(line => not line.is_empty()) / 2
 }
 
+// A list with decimal commas is refused for its shape, which doesn't tell the user what to mend.
+fn with_likely_cause(take problem: Problem, body: [Str]) -> Problem {
+  is_misshapen = problem is :no_header | :which_column | :ragged_row(_)
+  if is_misshapen and most_rows(body, is_comma_number) { return :from_decimal_commas(problem) }
+
+  problem
+}
+
 // Whether the label and the value could be the two halves of a number such as 12,2.
 fn may_be_split_number(entry: Entry) -> Bool {
   whole = unicode.words(entry.label).last() else return false
@@ -287,7 +297,7 @@ pub fn parse(text: Str, layout: Layout) -> Series {
     fail Problem.other_separator
   }
 
-  columns = layout.columns(first_row)
+  columns = layout.columns(first_row) catch e { fail with_likely_cause(e, body) }
   first = layout.entry(columns, first_row, reader.line)
   if not has_header { series.entries.push(first) }
 
@@ -304,7 +314,11 @@ pub fn parse(text: Str, layout: Layout) -> Series {
     )
 
     note_line_breaks(reader.row, reader.line, separator, edit series.joined_lines)
-    series.entries.push(layout.entry(columns, reader.row, reader.line))
+    entry = layout.entry(columns, reader.row, reader.line) catch e {
+      fail with_likely_cause(e, body)
+    }
+
+    series.entries.push(entry)
   }
 
   if layout.names_a_column() { return series }

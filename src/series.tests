@@ -58,8 +58,8 @@ test "a decimal comma and a printer's minus sign are understood" {
 }
 
 test "a list with decimal commas isn't mistaken for two columns" {
-  expect contents("12,2\n12,8\n") fails Problem.no_header
-  expect contents("temp\n12,2\n12,8\n") fails Problem.ragged_row(2)
+  expect contents("12,2\n12,8\n") fails Problem.from_decimal_commas(:no_header)
+  expect contents("temp\n12,2\n12,8\n") fails Problem.from_decimal_commas(:ragged_row(2))
 }
 
 test "whole degrees beside whole labels are read, and doubted unless a column is named" {
