@@ -71,6 +71,26 @@ test "twenty years of means or corrected values are one period, whose ranges hol
   }
 }
 
+test "a mean's own sums don't rule it out in favor of a finer mean" {
+  (history, given) = (parse_history("0.5F/mean3/0.1C"), "0.5F/mean3/0.1C 0.1F/mean3/0.1C")
+
+  // These are the sums from 96F to 230.5F.
+  values = List.filled_by(270, at => "{Degrees.units(history.send(192 + at) / 144)}\n")
+  expect named(findings_of(values.join("").repeat(20), given), given) == ["0.5F/mean3/0.1C"]
+}
+
+test "twenty years of a fine mean keep their history, and their ranges hold the truth" {
+  history = each("0.5F/mean3/0.1C", "1F/mean8/0.1C", "0.5F/mean4/0.1C")
+  given = "0.1C 0.1F/mean3/0.1C 0.1F/mean4/0.1C {history}"
+  made = station([(history, 7305)], 1)
+  findings = findings_of(made.text, given)
+  expect named(findings, given) == [history]
+  for at, truth in made.truths {
+    range = findings.explained[at].offer.range
+    expect range.low <= truth <= range.high
+  }
+}
+
 test "histories that leave the same digits tie, in a climate that crosses zero" {
   given = "0.1C 0.5C/1C 1C 1C:truncate"
   findings = findings_of(station([(each("0.5C/1C", "1C", "1C:truncate"), 1000)], 1).text, given)

@@ -708,6 +708,24 @@ test "periods weighs a mean as a finer step" with scenarios {
   })
 }
 
+test "frequencies count for a fine mean, though its pattern is long" with scenarios {
+  stdout = """
+    Values that fit their period: 5. Strays: 0. Fit no history: 0. Missing: 0.
+
+    Period 1: line 1 to line 5, 5 values
+      0.5F/mean3/0.1C  best             can produce 5 of the values
+      0.1F/mean3/0.1C  7.7 to 1 behind  can produce 5 of the values
+      Final digit  0  1  2  3  4  5  6  7  8  9
+      Times seen   0  1  1  0  1  0  1  0  0  1
+      Never seen: 0 3 5 7 8
+
+    """
+  command = "periods - -H 0.5F/mean3/0.1C -H 0.1F/mean3/0.1C"
+  with_tool(() => {
+    expect run_command(command, input: "10.6\n11.9\n13.1\n14.4\n12.2\n") == CommandResult { stdout }
+  })
+}
+
 test "a mean can be corrected" with scenarios {
   stdout = """
     line,label,archived,status,period,low,high,outer_low,outer_high,readings
