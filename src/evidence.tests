@@ -100,6 +100,43 @@ test "uneven widths never count if their pattern is longer than one Celsius degr
   expect lead("0.1C/0.2C:half-even", "0.2C", 26, spread) == "1.500"
 }
 
+// Each has a whole number of marks in 5 °C.
+table Thermometer  | text: Str {
+  fahrenheit_tenth | "0.1F"
+  fahrenheit_half  | "0.5F"
+  fahrenheit       | "1F"
+  reaumur_half     | "0.5R"
+  reaumur          | "1R"
+  celsius          | "1C"
+}
+
+// With five readings or more, no step here is coarser than 0.25 °C.
+type ManyReadings = Int where 5 <= it <= 24
+type FineMean { thermometer: Thermometer, count: ManyReadings }
+
+fn FineMean.history(self, last: Str) -> History {
+  parse_history("{@thermometer.text}/mean{@count}/{last}")
+}
+
+test "no rival explains a fine history's evenly spread sums better than it does" (
+  truth: FineMean,
+  rival: FineMean,
+) {
+  last = each("0.1C", "0.25C")
+  history = truth.history(last)
+  histories = [history, rival.history(last), parse_history("0.1F/mean3/{last}")]
+  sum_from = history.observed.sum_from(Scale.celsius.ticks(10))
+  sum_until = history.observed.sum_from(Scale.celsius.ticks(15))
+  rows = List.filled_by(sum_until - sum_from, at => {
+    scores(histories, history.send(sum_from + at), score_of(1000), temperate)
+      else panic("the true history fits")
+  })
+
+  for other in 1..histories.size {
+    expect rows.sum(row => row[0]) >= rows.sum(row => row[other])
+  }
+}
+
 test "a correction adds nothing to a pattern, and is never the coarsest step" {
   expect lead("0.1F/+7C/0.1C", "0.1C", 12.5) == "0.556"
   expect lead("0.1F/+0.007C/0.1C", "0.1C", 12.2, spread: Scale.celsius.ticks(0.5)) == "1.111"
