@@ -89,6 +89,7 @@ None.
 - The final digit is the one in the finest decimal place that any candidate ends with.
 - A history's pattern is as long as the least common multiple of its steps, with a half-even step
   counted at twice its size. A surplus or lack of zeros never counts, so 1C and 1C:truncate tie.
+- If a history's coarsest step is at most 0.25 °C, a pattern longer than 1 °C counts as exactly 1 °C.
 - For widths, patterns, coarsest steps and ties, a first step and its mean of N are one step of 1/N
   the size, with no rounding word. So a half-even step isn't doubled before a mean.
 - A correction adds nothing to a pattern's length, and is never the coarsest step.

@@ -108,9 +108,18 @@ spec fn repeats_after(history: History, length: Int) -> Bool {
     and stages_repeat_after(history.later, length)
 }
 
+// Its coarsest step is at most 0.25 °C.
+spec fn is_fine(history: History) -> Bool {
+  any width: Int {
+    is_coarsest(width, history) and width <= Scale.celsius.ticks(0.25) * history.observed.count
+  }
+}
+
 // How often a value appears counts for a history only if its pattern repeats within 1 °C, and the
-// series spans it.
+// series spans it. A fine history's longer pattern counts as exactly 1 °C long.
 spec fn frequencies_count(history: History, spread: Int) -> Bool {
+  if is_fine(history) and Scale.celsius.ticks(1) <= spread { return true }
+
   any length: Int {
     repeats_after(history, length) and length <= Scale.celsius.ticks(1) and length <= spread
   }
@@ -221,15 +230,24 @@ fn coarsest_width(history: History) -> Int {
 // The weather can favor one degree over the next, so a longer pattern could be the climate's.
 const longest_pattern = Scale.celsius.ticks(1)
 
+// But it can't favor one value over the next if they're this close, however long their pattern is.
+const coarsest_fine_step = Scale.celsius.ticks(0.25)
+
+fn trusts_frequencies(history: History, spread: Int) -> Bool {
+  claim if result { frequencies_count(history, spread) }
+
+  has_fine_steps = coarsest_width(history) <= coarsest_fine_step * history.observed.count
+  (has_fine_steps and spread >= longest_pattern)
+    or repeats_within(history, min(spread, longest_pattern))
+}
+
 // 1F/1C gives one Celsius degree in five half the width of the rest. A series may stay clear of
-// that degree because of its climate, which would pass for evidence. So unless the pattern is short
-// and the series spans it, each value gets the usual width, which is the coarsest step's.
+// that degree because of its climate, which would pass for evidence. So unless its frequencies can
+// be trusted, each value gets the usual width, which is the coarsest step's.
 fn trusted_width(history: History, value: Int, origin: Origin, spread: Int) -> Int {
   claim if favors_no_value(history, spread) { is_coarsest(result, history) }
 
-  if repeats_within(history, min(spread, longest_pattern)) {
-    return fair_width(history, value, origin)
-  }
+  if trusts_frequencies(history, spread) { return fair_width(history, value, origin) }
 
   coarsest_width(history)
 }

@@ -92,12 +92,25 @@ test "uneven widths count only if the series spans their pattern" {
   expect lead("1F/0.1C", "0.1C", 27.2, spread: 0) == "5.556"
 }
 
-test "uneven widths never count if their pattern is longer than one Celsius degree" {
+test "a coarse history's widths never count if their pattern is longer than one Celsius degree" {
   spread = Scale.celsius.ticks(each(4.9, 5, 1000))
   expect lead("1F/1C", "1C", 27, spread) == "1.000"
   expect lead("0.15C/0.35C", "0.35C", 0, spread) == "1.000"  // This pattern is 1.05 °C long.
   expect lead("0.5C/1C:half-even", "1C", 26, spread) == "1.000"
   expect lead("0.1C/0.2C:half-even", "0.2C", 26, spread) == "1.500"
+}
+
+test "a long pattern counts as exactly one Celsius degree, if no step is over a quarter of one" {
+  degree = Scale.celsius.ticks(1)
+  (history, plain, odds) = each(
+    ("0.5F/mean3/0.1C", "0.1C", "0.926"),
+    ("0.18C/0.25C", "0.25C", "0.720"),
+    ("0.18C/0.250001C", "0.250001C", "1.000"),
+    // This pattern is too long for an Int.
+    ("0.099991C/0.099989C/0.099971C/0.099961C/0.25C", "0.25C", "1.200"),
+  )
+  expect lead(history, plain, 0, spread: degree) == odds
+  expect lead(history, plain, 0, spread: degree - 1) == "1.000"
 }
 
 // Each has a whole number of marks in 5 °C.

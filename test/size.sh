@@ -25,8 +25,8 @@ test "$(wc -l < readings.csv)" -eq 876001
 cut -d , -f 1-9,12- margins.csv | cmp - readings.csv
 
 # Means and corrections don't displace the true histories. The mean of 23 gives every tenth, in a
-# pattern of 5 °C, so it has to tie with 0.1C.
+# pattern of 5 °C, but its steps are fine, so its frequencies tell it from 0.1C.
 "$PROGRAM" periods series.csv -H 0.1C -H 1F/0.1C -H 1F/mean3/0.1C -H 1F/mean23/+0.5F/0.1C \
   -H 1F/0.1C/-0.3C/0.1C > report
 test "$(awk '/can produce/ { printf "%s %s, ", $1, $2 }' report)" \
-  = "1F/0.1C best, 0.1C tied, 1F/mean23/+0.5F/0.1C tied, "
+  = "1F/0.1C best, 0.1C best, "
