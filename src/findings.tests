@@ -98,6 +98,17 @@ test "histories that leave the same digits tie, in a climate that crosses zero" 
   expect findings.periods[0].fits.all(fit => fit.shortfall == 0)
 }
 
+test "a half-even step that changes no reading's value doesn't lose to the other roundings" {
+  given = each(
+    "0.2C/0.5C 0.2C:half-even/0.5C",
+    "0.2C:floor/0.5C 0.2C:half-even/0.5C",
+    "0.2C/0.2C/0.5C 0.2C/0.2C:half-even/0.5C",
+  )
+  findings = findings_of(station([("0.2C:half-even/0.5C", 365)], 1).text, given)
+  expect named(findings, given) == [given]
+  expect findings.periods[0].fits.all(fit => fit.shortfall == 0)
+}
+
 test "a narrow climate isn't mistaken for a history's pattern" {
   var rng = random.new(1), text = ""
   for _ in 0..4000 { text.add("{(27.0 + 0.85 * rng.normal()).round()}\n") }

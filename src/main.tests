@@ -268,6 +268,25 @@ test "frequencies count for a pattern of exactly one Celsius degree" with scenar
   })
 }
 
+test "half-even steps that never meet a half tie with the usual ones" with scenarios {
+  stdout = """
+    Values that fit their period: 4. Strays: 0. Fit no history: 0. Missing: 0.
+
+    Period 1: line 1 to line 4, 4 values
+      0.2F/0.2C            tied for best  can produce 4 of the values
+      0.2F/0.2C:half-even  tied for best  can produce 4 of the values
+      0.2F:half-even/0.2C  tied for best  can produce 4 of the values
+      Final digit  0  1  2  3  4  5  6  7  8  9
+      Times seen   0  0  1  0  1  0  1  0  1  0
+      Never seen: 0 1 3 5 7 9
+
+    """
+  command = "periods - -H 0.2F:half-even/0.2C -H 0.2F/0.2C:half-even -H 0.2F/0.2C"
+  with_tool(() => {
+    expect run_command(command, input: "10.2\n12.4\n14.6\n16.8\n") == CommandResult { stdout }
+  })
+}
+
 test "the options choose the columns and the missing values" with scenarios {
   with_tool(() => {
     write_file("wide", "y;m;min;max\n1850;1;-99,9;4\n")
