@@ -342,3 +342,13 @@ pub proof fn mean_must_tie(averaged: History, finer: History, spread: Int) {
 
   claim must_tie(averaged, finer, spread)
 }
+
+// Histories have to tie in any series if they differ only in how their first step rounds.
+pub proof fn first_roundings_must_tie(first: History, second: History, spread: Int) {
+  spec (one, other) = (first.observed.step, second.observed.step)
+
+  require one.scale == other.scale, one.size == other.size
+  require first.observed.count == second.observed.count, first.later == second.later
+
+  claim must_tie(first, second, spread)
+}
