@@ -28,6 +28,8 @@ None.
     code are the same with it as without it.
 12. If most rows have decimal commas, in a list or between semicolons, tabs or bars, and I name no
     column, the file is never split at those commas in silence.
+13. Whatever the series and the odds, histories that differ only in which way their first step rounds
+    an exact half tie.
 
 ## Other rules
 - Exact ties are always reported. So is whatever comes close, which means within 100 to 1 of the
@@ -87,9 +89,11 @@ None.
 - A margin is measured to the ends as they're printed, and rounded up if the archived value has more
   than three decimal places.
 - The final digit is the one in the finest decimal place that any candidate ends with.
-- A history's pattern is as long as the least common multiple of its steps, with a half-even step
-  counted at twice its size. A surplus or lack of zeros never counts, so 1C and 1C:truncate tie.
+- A history's pattern is as long as the least common multiple of its steps. A surplus or lack of
+  zeros never counts, so 1C and 1C:truncate tie.
+- A half-even step counts at twice its size if some mark of the rounding step before it, plus any
+  corrections between them, is exactly halfway between two of its own. So a first step never does.
 - If a history's coarsest step is at most 0.25 °C, a pattern longer than 1 °C counts as exactly 1 °C.
 - For widths, patterns, coarsest steps and ties, a first step and its mean of N are one step of 1/N
-  the size, with no rounding word. So a half-even step isn't doubled before a mean.
+  the size, with no rounding word.
 - A correction adds nothing to a pattern's length, and is never the coarsest step.

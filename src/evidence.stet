@@ -87,25 +87,50 @@ fn fair_width(history: History, value: Int, origin: Origin) -> Int {
   (same_value.last_sum - same_value.first_sum + 1) * history.observed.step.pitch()
 }
 
-spec fn cycle_of(step: Step) -> Int {
-  if step.rounding is :half_even { 2 * step.pitch() } else { step.pitch() }
+// Evenly spaced temperatures, which run both ways from `start`.
+data Marks { start: Int, pitch: Int } where pitch > 0
+
+spec fn is_on(marks: Marks, temperature: Int) -> Bool {
+  (temperature - marks.start) % marks.pitch == 0
 }
 
-// In Nths of a tick, for a mean of N.
-spec fn first_cycle_of(observed: Observation) -> Int {
-  if observed.count == 1 { cycle_of(observed.step) } else { observed.step.pitch() }
-}
-
-spec fn stages_repeat_after(stages: [Stage], length: Int) -> Bool {
-  length > 0 and every stage in stages {
-    if stage is :round(step) { length % cycle_of(step) == 0 }
+// They're the whole ticks that the first step marks, or the finer one that its mean makes.
+spec fn are_first_marks(marks: Marks, observed: Observation) -> Bool {
+  Observation { step, count } = observed
+  every temperature: Int {
+    is_on(marks, temperature) == (((temperature - step.scale.zero) * count) % step.pitch() == 0)
   }
 }
 
-// Every step rounds in the same way again, `length` ticks further on.
+// The temperature is a mark of the last step that rounds, plus any corrections after it.
+spec fn is_passed_on(first: Marks, stages: [Stage], temperature: Int) -> Bool {
+  last = stages.last() else return is_on(first, temperature)
+  match last {
+    :round(step) => (temperature - step.scale.zero) % step.pitch() == 0
+    :correct(_) => is_passed_on(first, stages[..stages.size - 1], temperature - last.correction())
+  }
+}
+
+// A half-even step takes two marks to repeat, if the earlier ones pass it a half to round.
+spec fn cycle_of(step: Step, first: Marks, earlier: [Stage]) -> Int {
+  has_halves = any number: Int {
+    is_passed_on(first, earlier, position(step, number) + step.pitch() / 2)
+  }
+
+  if step.rounding is :half_even and has_halves { 2 * step.pitch() } else { step.pitch() }
+}
+
+spec fn stages_repeat_after(first: Marks, stages: [Stage], length: Int) -> Bool {
+  length > 0 and every at, stage in stages {
+    if stage is :round(step) { length % cycle_of(step, first, stages[..at]) == 0 }
+  }
+}
+
+// The readings' marks, and the way that every later step rounds them, repeat after `length` ticks.
 spec fn repeats_after(history: History, length: Int) -> Bool {
-  (length * history.observed.count) % first_cycle_of(history.observed) == 0
-    and stages_repeat_after(history.later, length)
+  (length * history.observed.count) % history.observed.step.pitch() == 0 and any first: Marks {
+    are_first_marks(first, history.observed) and stages_repeat_after(first, history.later, length)
+  }
 }
 
 // Its coarsest step is at most 0.25 °C.
@@ -165,7 +190,6 @@ spec fn count_as_same_step(one: Observation, other: Observation) -> Bool {
   opaque
   one.step.scale == other.step.scale
     and one.step.pitch() * other.count == other.step.pitch() * one.count
-    and first_cycle_of(one) * other.count == first_cycle_of(other) * one.count
 }
 
 // Nothing in a series with this spread may tell the two histories apart.
@@ -175,32 +199,47 @@ pub spec fn must_tie(first: History, second: History, spread: Int) -> Bool {
     or (count_as_same_step(first.observed, second.observed) and first.later == second.later)
 }
 
-fn cycle_length(step: Step) -> Int {
-  if step.rounding is :half_even { 2 * step.pitch() } else { step.pitch() }
+// A mean's marks that aren't whole ticks are left out, since no pattern ends and no half falls
+// there.
+fn first_marks(observed: Observation) -> Marks {
+  claim are_first_marks(result, observed)
+  claim (result.pitch * observed.count) % observed.step.pitch() == 0
+
+  (pitch, _) = lowest_terms(observed.step.pitch(), observed.count)
+  Marks { start: observed.step.scale.zero, pitch }
 }
 
-// The fewest whole ticks after which the first step repeats, or the finer one that its mean makes.
-fn first_cycle_length(observed: Observation) -> Int {
-  claim result > 0 and (result * observed.count) % first_cycle_of(observed) == 0
+// Whether any of the marks is exactly halfway between two of the step's.
+fn Marks.has_half_of(self, step: Step) -> Bool {
+  claim every number: Int {
+    if is_on(self, position(step, number) + step.pitch() / 2) { result }
+  }
 
-  cycle = if observed.count == 1 { cycle_length(observed.step) } else { observed.step.pitch() }
-  lowest_terms(cycle, observed.count).0
+  (step.scale.zero + step.pitch() / 2 - @start) % @pitch.gcd(step.pitch()) == 0
 }
 
 // Returns none if the length is too large for an Int.
-fn pattern_length(first_cycle: Int, stages: [Stage]) -> Int? {
-  require first_cycle > 0
+fn pattern_length(first: Marks, stages: [Stage]) -> Int? {
   claim if result is some(found) {
-    found % first_cycle == 0 and stages_repeat_after(stages, found)
+    found % first.pitch == 0 and stages_repeat_after(first, stages, found)
   }
 
-  var length = first_cycle
+  var length = first.pitch, marks = first
   for at, stage in stages {
-    invariant length % first_cycle == 0 and stages_repeat_after(stages[..at], length)
+    invariant length % first.pitch == 0 and stages_repeat_after(first, stages[..at], length)
+    invariant every temperature: Int {
+      is_on(marks, temperature) == is_passed_on(first, stages[..at], temperature)
+    }
 
-    :round(step) = stage else continue
-    cycle = cycle_length(step)
-    length = try length.checked_mul(cycle / length.gcd(cycle))
+    match stage {
+      :correct(_) => marks.start += stage.correction()
+      :round(step) => {
+        alternates = step.rounding is :half_even and marks.has_half_of(step)
+        cycle = if alternates { 2 * step.pitch() } else { step.pitch() }
+        length = try length.checked_mul(cycle / length.gcd(cycle))
+        marks = Marks { start: step.scale.zero, pitch: step.pitch() }
+      }
+    }
   }
 
   length
@@ -212,7 +251,7 @@ fn repeats_within(history: History, limit: Int) -> Bool {
     any length: Int { repeats_after(history, length) and length <= limit }
   }
 
-  length = pattern_length(first_cycle_length(history.observed), history.later) else return false
+  length = pattern_length(first_marks(history.observed), history.later) else return false
   length <= limit
 }
 

@@ -108,12 +108,12 @@ proof fn same_step_same_sums(first: History, second: History, value: Int) {
   same_step_same_values(first, second)
 }
 
-proof fn same_step_same_cycle(one: Observation, other: Observation) {
+proof fn same_step_same_marks(one: Observation, other: Observation) {
   require count_as_same_step(one, other)
-  require first_cycle_length(one) returns _, first_cycle_length(other) returns _
-  claim first_cycle_length(one) == first_cycle_length(other)
+  require first_marks(one) returns _, first_marks(other) returns _
+  claim first_marks(one) == first_marks(other)
 
-  (a, c) = (first_cycle_of(one), first_cycle_of(other))
+  (a, c) = (one.step.pitch(), other.step.pitch())
   lowest_terms_are_unique(
     a,
     one.count,
@@ -140,7 +140,7 @@ proof fn same_step_same_width(
   claim trusted_width(first, value, a, spread) * second.observed.count
     == trusted_width(second, value, b, spread) * first.observed.count
 
-  same_step_same_cycle(first.observed, second.observed)
+  same_step_same_marks(first.observed, second.observed)
   limit = min(spread, longest_pattern)
   prove repeats_within(first, limit) == repeats_within(second, limit)
   if repeats_within(first, limit) {
