@@ -76,6 +76,13 @@ test "every history is a candidate, however it's given" (in_files: InFiles) with
   })
 }
 
+test "a file of histories with a lone CR is refused, even if that's in a comment" with scenarios {
+  with_tool(() => {
+    write_file("mac", "0.1C # tenths\r1F/0.1C # Fahrenheit\r")
+    expect_refusal(run_command("readings - --histories mac", input: "12.2\n"), "LF or CRLF")
+  })
+}
+
 test "unusable histories are refused" with scenarios {
   with_tool(() => {
     write_file("bad", "1C\n\n1X\n")
