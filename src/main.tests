@@ -83,6 +83,38 @@ test "a file of histories with a lone CR is refused, even if that's in a comment
   })
 }
 
+table Ending | text: Str | is_allowed: Bool {
+  lf         | "\n"      | true
+  crlf       | "\r\n"    | true
+  blank_line | "\n \r\n" | true
+  cr         | "\r"      | false
+  doubled_cr | "\r\r\n"  | false
+  reversed   | "\n\r"    | false
+}
+
+type HistoryLine { has_comment: Bool, ending: Ending }
+type HistoryLines = List<HistoryLine> where 1 <= it.size <= 5
+
+test "every history in a file is a candidate, or the file is refused" (lines: HistoryLines)
+    with scenarios {
+  var text = each("", "\u{feff}"), options = ""
+  for at, line in lines {
+    comment = if line.has_comment { " # whole degrees" } else { "" }
+    text.add("{at + 1}C{comment}{line.ending.text}")
+    options.add(" -H {at + 1}C")
+  }
+
+  with_tool(() => {
+    write_file("given", text)
+    outcome = run_command("values --histories given")
+    if lines.all(line => line.ending.is_allowed) {
+      expect outcome == CommandResult { stdout: run_command("values{options}").stdout }
+    } else {
+      expect_refusal(outcome, "LF or CRLF")
+    }
+  })
+}
+
 test "unusable histories are refused" with scenarios {
   with_tool(() => {
     write_file("bad", "1C\n\n1X\n")
