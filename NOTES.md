@@ -30,6 +30,7 @@ None.
     column, the file is never split at those commas in silence.
 13. Whatever the series and the odds, histories that differ only in which way their first step rounds
     an exact half tie.
+14. Every history in my file is a candidate, or the file is refused.
 
 ## Other rules
 - Exact ties are always reported. So is whatever comes close, which means within 100 to 1 of the
@@ -76,6 +77,8 @@ None.
   after its one sign. A correction is printed with its sign, and without trailing zeros.
 - A history that breaks a rule is refused with exit code 1, no output, and a message that gives the
   history and one thing that's wrong with it.
+- A file of histories is refused if it has a CR with no LF after it, even in a comment. A comment runs
+  from `#` to the next LF.
 - Missing and unfit values are in no period, and speak for no history. A period gets a warning if
   over a tenth of the values in its stretch are unfit.
 - Ties are exact unless a step or an odds has two prime factors above 1000. Then a tie may show as

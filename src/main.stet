@@ -81,7 +81,16 @@ fn read_candidates(options: Options) -> Candidates {
   var given = options.history.map(text => parse_history(text, "--history"))
   for file in options.histories {
     contents = io.read_text(file.path()) catch e { fail Failure.read_failed("{e}") }
-    for index, line in contents.trim_prefix("\u{feff}").lines() {
+    lines = contents.trim_prefix("\u{feff}").lines()
+
+    // A comment would run on past a lone CR, and hide the histories after it.
+    if lines.find_where(line => line.has('\r')) is some(index) {
+      fail Failure.bad_input(
+        "{file}: line {index + 1}: a line has to end in LF or CRLF, and not in a lone CR"
+      )
+    }
+
+    for index, line in lines {
       (text, _comment) = line.cut('#')
       if not text.is_blank() {
         given.push(parse_history(text.trim(), "{file}: line {index + 1}"))
