@@ -215,6 +215,8 @@ fn with_likely_cause(take problem: Problem, body: [Str]) -> Problem {
 
 // Whether the label and the value could be the two halves of a number such as 12,2.
 fn may_be_split_number(entry: Entry) -> Bool {
+  if entry.archived.has('.') { return false }  // This settles most rows quickly.
+
   whole = unicode.words(entry.label).last() else return false
 
   // The second test leaves out a timestamp such as 18710101070000.
