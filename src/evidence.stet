@@ -102,19 +102,22 @@ spec fn are_first_marks(marks: Marks, observed: Observation) -> Bool {
   }
 }
 
-// The temperature is a mark of the last step that rounds, plus any corrections after it.
-spec fn is_passed_on(first: Marks, stages: [Stage], temperature: Int) -> Bool {
-  last = stages.last() else return is_on(first, temperature)
-  match last {
-    :round(step) => (temperature - step.scale.zero) % step.pitch() == 0
-    :correct(_) => is_passed_on(first, stages[..stages.size - 1], temperature - last.correction())
-  }
+// The start and the pitch of the last rounding step's marks, plus any corrections after it.
+spec fn marks_after(first: Marks, stages: [Stage]) -> (Int, Int) {
+  claim result.1 > 0
+
+  last = stages.last() else return (first.start, first.pitch)
+  if last is :round(step) { return (step.scale.zero, step.pitch()) }
+
+  (start, pitch) = marks_after(first, stages[..stages.size - 1])
+  (start + last.correction(), pitch)
 }
 
 // A half-even step takes two marks to repeat, if the earlier ones pass it a half to round.
 spec fn cycle_of(step: Step, first: Marks, earlier: [Stage]) -> Int {
+  (start, pitch) = marks_after(first, earlier)
   has_halves = any number: Int {
-    is_passed_on(first, earlier, position(step, number) + step.pitch() / 2)
+    (position(step, number) + step.pitch() / 2 - start) % pitch == 0
   }
 
   if step.rounding is :half_even and has_halves { 2 * step.pitch() } else { step.pitch() }
@@ -202,7 +205,7 @@ pub spec fn must_tie(first: History, second: History, spread: Int) -> Bool {
 // A mean's marks that aren't whole ticks are left out, since no pattern ends and no half falls
 // there.
 fn first_marks(observed: Observation) -> Marks {
-  claim are_first_marks(result, observed)
+  claim are_first_marks(result, observed) by { lowest_terms_give_marks(observed, result) }
   claim (result.pitch * observed.count) % observed.step.pitch() == 0
 
   (pitch, _) = lowest_terms(observed.step.pitch(), observed.count)
@@ -227,16 +230,17 @@ fn pattern_length(first: Marks, stages: [Stage]) -> Int? {
   var length = first.pitch, marks = first
   for at, stage in stages {
     invariant length % first.pitch == 0 and stages_repeat_after(first, stages[..at], length)
-    invariant every temperature: Int {
-      is_on(marks, temperature) == is_passed_on(first, stages[..at], temperature)
-    }
+    invariant (marks.start, marks.pitch) == marks_after(first, stages[..at])
 
     match stage {
       :correct(_) => marks.start += stage.correction()
       :round(step) => {
         alternates = step.rounding is :half_even and marks.has_half_of(step)
         cycle = if alternates { 2 * step.pitch() } else { step.pitch() }
-        length = try length.checked_mul(cycle / length.gcd(cycle))
+        prove cycle % cycle_of(step, first, stages[..at]) == 0
+        longer = try length.checked_mul(cycle / length.gcd(cycle))
+        proof one_more_step_repeats(first, stages, at, length, cycle, longer)
+        length = longer
         marks = Marks { start: step.scale.zero, pitch: step.pitch() }
       }
     }

@@ -43,6 +43,22 @@ pub proof fn lowest_terms_are_unique(
   no_terms_are_lower(c, d, a, b, other, one)
 }
 
+// A whole number is a multiple of a/b exactly when it's a multiple of the lowest numerator.
+pub proof fn whole_multiples(a: Int, b: Int, terms: (Int, Int), whole: Int) {
+  require a > 0, b > 0, is_lowest(terms, a, b)
+  claim terms.0 > 0 and (whole % terms.0 == 0) == ((whole * b) % a == 0)
+
+  (top, bottom) = terms
+  if whole % top == 0 { prove whole * b == whole / top * bottom * a }
+  if (whole * b) % a == 0 {
+    times = whole * b / a
+    (rounds, rest) = (times.floor_div(bottom), times.floor_mod(bottom))
+    prove a * rest == (whole - rounds * top) * b
+    prove is_denominator(rest, a, b)
+    prove whole == rounds * top
+  }
+}
+
 proof fn no_terms_are_lower(a: Int, b: Int, c: Int, d: Int, one: (Int, Int), other: (Int, Int)) {
   require b > 0, d > 0, a * d == c * b, is_lowest(one, a, b), is_lowest(other, c, d)
   claim one.1 <= other.1 and other.0 * b == a * other.1

@@ -1,5 +1,38 @@
 part of evidence
 
+proof fn lowest_terms_give_marks(observed: Observation, marks: Marks) {
+  spec (step, count) = (observed.step, observed.count)
+  spec terms = lowest_terms(step.pitch(), count)
+
+  require marks.start == step.scale.zero, marks.pitch == terms.0
+
+  claim are_first_marks(marks, observed)
+
+  prove every temperature: Int {
+    is_on(marks, temperature) == (((temperature - step.scale.zero) * count) % step.pitch() == 0)
+  } by {
+    fractions.whole_multiples(step.pitch(), count, terms, temperature - step.scale.zero)
+  }
+}
+
+proof fn one_more_step_repeats(
+  first: Marks,
+  stages: [Stage],
+  at: Int,
+  length: Int,
+  cycle: Int,
+  longer: Int,
+) {
+  require 0 <= at < stages.size, stages_repeat_after(first, stages[..at], length)
+  require stages[at] is :round(step)
+    and cycle > 0
+    and cycle % cycle_of(step, first, stages[..at]) == 0
+  require longer > 0, longer % length == 0, longer % cycle == 0
+  claim stages_repeat_after(first, stages[..at + 1], longer)
+
+  prove every earlier in 0..=at { stages[..at + 1][..earlier] == stages[..at][..earlier] }
+}
+
 // The finer step of these two pairs leaves no mark unreached, and makes a pattern of 5 °C.
 proof fn finer_step_changes_nothing(fine: Step, coarse: Step, spread: Int) {
   require (fine == nearest(1, :fahrenheit) and coarse == nearest(1, :celsius))
@@ -141,14 +174,12 @@ proof fn same_step_same_width(
     == trusted_width(second, value, b, spread) * first.observed.count
 
   same_step_same_marks(first.observed, second.observed)
-  limit = min(spread, longest_pattern)
-  prove repeats_within(first, limit) == repeats_within(second, limit)
-  if repeats_within(first, limit) {
+  same_step_is_no_coarser(first, second, coarsest_width(first), coarsest_width(second))
+  same_step_is_no_coarser(second, first, coarsest_width(second), coarsest_width(first))
+  prove trusts_frequencies(first, spread) == trusts_frequencies(second, spread)
+  if trusts_frequencies(first, spread) {
     same_step_same_sums(first, second, value)
     same_step_same_fair_width(first, second, value, a, b)
-  } else {
-    same_step_is_no_coarser(first, second, coarsest_width(first), coarsest_width(second))
-    same_step_is_no_coarser(second, first, coarsest_width(second), coarsest_width(first))
   }
 }
 
