@@ -49,13 +49,11 @@ pub proof fn whole_multiples(a: Int, b: Int, terms: (Int, Int), whole: Int) {
   claim terms.0 > 0 and (whole % terms.0 == 0) == ((whole * b) % a == 0)
 
   (top, bottom) = terms
-  if whole % top == 0 { prove whole * b == whole / top * bottom * a }
   if (whole * b) % a == 0 {
     times = whole * b / a
     (rounds, rest) = (times.floor_div(bottom), times.floor_mod(bottom))
     prove a * rest == (whole - rounds * top) * b
     prove is_denominator(rest, a, b)
-    prove whole == rounds * top
   }
 }
 

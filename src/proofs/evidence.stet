@@ -29,8 +29,6 @@ proof fn one_more_step_repeats(
     and cycle % cycle_of(step, first, stages[..at]) == 0
   require longer > 0, longer % length == 0, longer % cycle == 0
   claim stages_repeat_after(first, stages[..at + 1], longer)
-
-  prove every earlier in 0..=at { stages[..at + 1][..earlier] == stages[..at][..earlier] }
 }
 
 // The finer step of these two pairs leaves no mark unreached, and makes a pattern of 5 °C.
