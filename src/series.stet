@@ -200,10 +200,18 @@ fn has_comma_cell(line: Str) -> Bool {
     and line.split_in(other_separators).any(cell => is_comma_number(cell))
 }
 
-// Whether over half of the rows pass the test. An empty line isn't a row.
-fn most_rows(lines: [Str], passes: fn(Str) -> Bool) -> Bool {
-  lines.count(line => passes(line)) > lines.count(line => not line.is_empty()) / 2
+// The first line of each row, as it was written. Quotation marks may run a row over more lines.
+fn written_rows(text: Str) -> List<Str> {
+  var rows = List<Str>(), quotes = 0
+  for line in text.lines() {
+    if quotes % 2 == 0 and not line.is_empty() { rows.push(line) }
+    quotes += line.bytes.count(byte => byte == '"')
+  }
+
+  rows
 }
+
+fn most_rows(rows: [Str], passes: fn(Str) -> Bool) -> Bool { rows.count(passes) > rows.size / 2 }
 
 // A list with decimal commas is refused for its shape, which doesn't tell the user what to mend.
 fn with_likely_cause(take problem: Problem, body: [Str]) -> Problem {
@@ -293,8 +301,8 @@ pub fn parse(text: Str, layout: Layout) -> Series {
   note_line_breaks(reader.row, reader.line, separator, edit series.joined_lines)
   first_row = reader.row
   has_header = layout.is_header(first_row)
-  lines = text.lines()
-  body = if has_header { lines[reader.line..] } else { lines[..] }
+  written = written_rows(text)
+  body = if has_header { written[1..] } else { written[..] }
   if separator == ',' and not layout.names_a_column() and most_rows(body, has_comma_cell) {
     fail Problem.other_separator
   }
@@ -331,9 +339,10 @@ pub fn parse(text: Str, layout: Layout) -> Series {
 
   if separator == ',' {
     // A table's rows count too, since a file may mix them with a list's.
-    doubted = series.entries.count(entry => {
-      may_be_split_number(entry) or has_comma_cell(lines[entry.line - 1])
-    })
+    var doubted = 0
+    for at, entry in series.entries {
+      if may_be_split_number(entry) or has_comma_cell(body[at]) { doubted += 1 }
+    }
 
     series.has_doubtful_commas = doubted > series.entries.size / 2
 

@@ -135,6 +135,11 @@ test "a table is refused for its decimal commas if over half of its rows have th
   expect contents("day,t\na;1,2\nb,3.0\n") == [:number(2), :number(3)]
 }
 
+test "a row that runs over several lines counts once toward that half" {
+  expect contents("day,t\na;1,2\nb;3,4\n\"c\nd\ne\",5.0\n") fails Problem.other_separator
+  expect contents("day,t\n\"a\nb;1,2\nc;3,4\nd;5,6\ne\",7.0\n") == [:number(7)]
+}
+
 test "another separator in the rows is harmless if it leaves no number with a decimal comma" {
   row = each("a;1,2.0", "a;b,2", "1;1871-01-01,2", "\"a;1\",2", "a;1, 2", "1,\t2")
   parsed = parse("day,t\n{row}\n{row}\n", Layout {})
