@@ -1,7 +1,12 @@
 # Notes
 
 ## Open questions
-None.
+- Should a half-even step count double if the halves before it can never occur? Your rule looks only
+  at the step before, and so does the program. So 0.2C/0.1C/0.2C:half-even/0.5C has a 2 °C pattern, and
+  can lose to 0.2C/0.1C/0.2C/0.5C, though both give every value from the same readings.
+- Should a cell that isn't read as a number, such as `–3,3` with an en dash or `ca.12,2`, count as
+  having a decimal comma? It doesn't, and nor does a bare `,2`, which is also a blank label beside 2.
+  A list that's mostly such rows, under a heading with a comma, is split with no warning.
 
 ## Rules that must always hold
 1. Every reading or sum that I'm offered gives my archived value exactly when it's sent through

@@ -28,7 +28,8 @@ stays what the observer wrote down. Under `1F/+0.5F/0.1C`, 12.5 comes from `54F`
 55 °F. A history may have several, and a mean too, but has to begin and end with a step that rounds.
 
 Give each history with `-H`, or give `--histories` a file like [examples/histories.txt](examples/histories.txt).
-Both can be repeated. The histories all have to end in the archive's scale.
+Both can be repeated. The histories all have to end in the archive's scale. A file's lines have to end
+in LF or CRLF.
 
 ## Commands
 The series is a CSV file with a label and a value on each row, or a plain list of values, or `-` for
@@ -36,6 +37,10 @@ standard input. For a wider file, add `--column NAME`. There's a warning if the 
 value, or if the commas may be decimal commas, and `--column NAME` turns those off. But a first
 row with no digit above dated rows is taken for a header with no warning, even if it's
 `undated,illegible`, so give every table a header. `tmp/detective periods --help` has the rest.
+
+Decimal commas are read in a table with semicolons, tabs or bars. If a title, a footer or a slip would
+get such a table split at its commas instead, it's refused, unless you give `--column` or `--label`.
+In a plain list, write points.
 
 Declare a gap marker such as -99.9 with `--missing`, or it may be explained as weather. If any
 explained value is below -90 °C or above 60 °C, `periods` and `readings` write a warning on standard
@@ -116,13 +121,22 @@ the middle half of the explained values spans the pattern. Otherwise each value 
 gets the width of its coarsest step. So `1C` and `1F/1C`, whose pattern is 5 °C long, always tie, and
 so do `1F` and `0.5C/1F`. `0.1C` and `0.1F/0.1C`, whose pattern is 0.5 °C long, are told apart.
 
+If a history's coarsest step is at most 0.25 °C, a longer pattern counts as exactly 1 °C long. So the
+frequencies of `0.5F/mean3/0.1C` count once the middle half of the values spans 1 °C. **A coarser
+history with a long pattern can still lose to a rival whose frequencies count,** even if it's the true
+one. A long series of `0.4F/0.5C` loses to `0.2C/0.5C`, with no warning.
+
+A half-even step counts double in a pattern's length only if some mark of the rounding step before it,
+plus any corrections between them, falls exactly halfway between two of its own. So a first step never
+does, while `0.5C/1C:half-even` has a pattern of 2 °C.
+
 For widths, patterns, coarsest steps and ties, a first step and its mean of N count as one step of 1/N
 the size, with no rounding word. A correction changes which values appear, but adds nothing to a
 pattern's length, and is never the coarsest step. Neither costs a history any odds.
 
 The odds assume that values are independent, and that within a degree the weather favors no
 temperature over its neighbors. One value that's repeated very often, such as an undeclared gap
-marker, can still sway the short patterns, and a stuck thermometer can look like a coarse scale. Use
+marker, can still sway the frequencies, and a stuck thermometer can look like a coarse scale. Use
 the outer range where that matters.
 
 ## What's proved, and what's tested
@@ -155,7 +169,7 @@ Proved, in exact whole-number arithmetic, for every run that finishes:
   and a value that's offered one is offered the other. So do `1F` and `0.5C/1F`, and any two histories
   that give the same values and have the same coarsest step, where neither's frequencies count.
   A mean ties with the finer step that it imitates if the same steps follow both, as in
-  `1F/mean2/0.1C` and `0.5F/0.1C`.
+  `1F/mean2/0.1C` and `0.5F/0.1C`. Histories that differ only in their first step's rounding word tie too.
 - **Gap markers.** A line is written on standard error exactly when some explained value is below
   -90 °C or above 60 °C, besides any other warnings. What that line says is only tested.
 - **`values`.** It writes a line for every value in the window that a history can produce, and for no
@@ -165,20 +179,24 @@ Those proofs stop at the numbers: they don't cover the text that's printed, or t
 reaches them intact.
 
 It isn't proved that the true history is offered, even if it's a candidate. The proofs compare scores,
-and the scores can mislead: a long series of `0.5F/mean3/0.1C` loses to `0.1F/mean3/0.1C`. A value's
-range and margin can then miss the truth. Its outer range and outer margin still hold it.
+and the scores can mislead, as they do for `0.4F/0.5C` above. A value's range and margin can then
+miss the truth. Its outer range and outer margin still hold it.
 
 Only tested:
 - Finding the separator, telling it from a decimal comma, and noticing that quotation marks have
-  joined several lines into one row.
+  joined several lines into one row. Generated tables and lists with decimal commas have to be read
+  whole, refused or warned of.
+- That every history in a file is a candidate, or the file is refused.
 - Which files are accepted, which spellings are numbers or missing values, whether a table's first
   row looks like a header, labels, line numbers and the notation for histories.
 - The options, the other warnings and all printing, including the counts of final digits. Generated lists
   go through the whole program, and every line has to come out as it was written.
 - That `--plus-minus` prints both margins for every value that has a range, and changes nothing else.
-- The scores, against measured widths, that frequencies do count for a short pattern, measuring the
-  middle half of the values, and that equal odds give equal scores. It's proved that a history pays
-  the stray odds for a value that it can't produce.
+- The scores, against measured widths, that frequencies do count for a short pattern or fine steps,
+  measuring the middle half of the values, and that equal odds give equal scores. It's proved that a
+  history pays the stray odds for a value that it can't produce.
+- That a later half-even step with no halves to round doesn't count double, and that no generated
+  rival beats a fine mean on that mean's evenly spread sums.
 - That `0.1C` ties with `0.1C/mean3/0.1C`, or any other count, where their frequencies count.
 - The leeway of each change, against trying every place.
 - That the candidates' order doesn't decide between divisions that tie.
