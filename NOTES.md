@@ -65,8 +65,8 @@
 - "Most rows" is over half of them, leaving out the header and empty lines.
 - If most rows read as one number with a decimal comma, as `12,2` and `1871,54` do, and no column is
   named, there's a warning. Under a header such as `Temp, °C`, with its space, the file is refused.
-  Rows with such a cell, or that end in such a number after a space, count too. Spaces of any kind
-  around the number make no difference, nor do its decimal places. `12, 2` and a bare `,2` don't count.
+  `1871-01-01;12,2` and `1871-01-01 12,2` count too, but `12, 2` and a bare `,2` don't. Spaces of any
+  kind around the number make no difference, and nor do its decimal places.
 - If a file is refused for its header or a row's length, and most rows are one number with a decimal
   comma, the message mentions decimal commas as well, even if a column is named.
 - A comma inside a value is a decimal comma, which a plain list has to quote.
