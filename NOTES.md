@@ -1,13 +1,5 @@
 # Notes
 
-## Open questions
-- Should a half-even step count double if the halves before it can never occur? Your rule looks only
-  at the step before, and so does the program. So 0.2C/0.1C/0.2C:half-even/0.5C has a 2 °C pattern, and
-  can lose to 0.2C/0.1C/0.2C/0.5C, though both give every value from the same readings.
-- Should a cell that isn't read as a number, such as `–3,3` with an en dash or `ca.12,2`, count as
-  having a decimal comma? It doesn't, and nor does a bare `,2`, which is also a blank label beside 2.
-  A list that's mostly such rows, under a heading with a comma, is split with no warning.
-
 ## Rules that must always hold
 1. Every reading or sum that I'm offered gives my archived value exactly when it's sent through
    its history, and none that would is left out.
@@ -66,7 +58,8 @@
 - If most rows read as one number with a decimal comma, as `12,2` and `1871,54` do, and no column is
   named, there's a warning. Under a header such as `Temp, °C`, with its space, the file is refused.
   `1871-01-01;12,2` and `1871-01-01 12,2` count too, but `12, 2` and a bare `,2` don't. Spaces of any
-  kind around the number make no difference, and nor do its decimal places.
+  kind around the number make no difference, and nor do its decimal places. A cell that isn't read as
+  a number has no decimal comma.
 - If a file is refused for its header or a row's length, and most rows are one number with a decimal
   comma, the message mentions decimal commas as well, even if a column is named.
 - A comma inside a value is a decimal comma, which a plain list has to quote.
@@ -101,6 +94,7 @@
   zeros never counts, so 1C and 1C:truncate tie.
 - A half-even step counts at twice its size if some mark of the rounding step before it, plus any
   corrections between them, is exactly halfway between two of its own. So a first step never does.
+  It looks only at that step, even if earlier ones keep the mark from ever occurring.
 - If a history's coarsest step is at most 0.25 °C, a pattern longer than 1 °C counts as exactly 1 °C.
 - For widths, patterns, coarsest steps and ties, a first step and its mean of N are one step of 1/N
   the size, with no rounding word.
