@@ -987,3 +987,140 @@ test "--plus-minus only adds its two columns" (transcript: Transcript) with scen
     }
   })
 }
+
+test "a wide table is read with its decimal commas, its labels and its gap marker" with scenarios {
+  stdout = """
+    line,label,archived,status,period,low,high,outer_low,outer_high,readings
+    2,1871 1,"\u{2212}3,3",fits,1,-3.612,-3.055,-3.612,-3.055,26F by 1F/0.1C
+    3,1871 2,-99.90,missing,,,,,,
+    4,1871 3,"12,20",fits,1,11.944,12.500,11.944,12.500,54F by 1F/0.1C
+
+    """
+  command =
+    "readings station.csv -H 1F/0.1C --column min --label Jahr --label Monat --missing=-99,9"
+  with_tool(() => {
+    write_file(
+      "station.csv",
+      "Jahr;Monat;min;max\r\n1871;1;\u{2212}3,3;4,4\r\n1871;2;-99.90;5,0\r\n1871;3;12,20;15,0\r\n",
+    )
+    expect run_command(command) == CommandResult { stdout }
+  })
+}
+
+test "commas aren't doubted if just half of the rows could be one number" with scenarios {
+  stdout = """
+    line,label,archived,status,period,low,high,outer_low,outer_high,readings
+    2,1871,54,fits,1,53.750,54.250,53.750,54.250,54.0F by 0.5F
+    3,1872,55.5,fits,1,55.250,55.750,55.250,55.750,55.5F by 0.5F
+
+    """
+  with_tool(() => {
+    expect run_command("readings - -H 0.5F", input: "year, temp\n1871,54\n1872,55.5\n")
+      == CommandResult { stdout }
+  })
+}
+
+test "a table's rows and a list's are counted together, across an empty line" with scenarios {
+  input = "Temp, °C\n1871-01-01;12,2\n\n1871-01-02 -3,3\n"
+  with_tool(() => expect_refusal(run_command("readings - -H 0.1C", input: input), "decimal commas"))
+}
+
+test "the lines inside a quoted label aren't rows with decimal commas" with scenarios {
+  label = "\"Jan 1\nb;1,2\nc;3,4\nd;5,6\ne\""
+  stdout = """
+    line,label,archived,status,period,low,high,outer_low,outer_high,readings
+    2,{label},7.0,fits,1,6.950,7.050,6.950,7.050,7.0C by 0.1C
+
+    """
+  stderr = "detective: quotation marks join line 2 to later lines, as one row\n"
+  with_tool(() => {
+    expect run_command("readings - -H 0.1C", input: "day,temp\n{label},7.0\n")
+      == CommandResult { stdout, stderr }
+  })
+}
+
+test "a change may lie anywhere among the values that fit both of its periods" with scenarios {
+  input = "12.2\n12.8\n13.3\n10.0\n15.0\n12.5\n13.5\n14.5\n"
+  stdout = """
+    Values that fit their period: 8. Strays: 0. Fit no history: 0. Missing: 0.
+
+    Period 1: line 1 to line 5, 5 values
+      1F/0.1C  best  can produce 5 of the values
+      Also possible for some values: 0.5C (2)
+      Final digit  0  1  2  3  4  5  6  7  8  9
+      Times seen   2  0  1  1  0  0  0  0  1  0
+      Never seen: 1 4 5 6 7 9
+
+    Period 2: line 6 to line 8, 3 values
+      It may have begun anywhere from line 4 to line 6.
+      0.5C  best  can produce 3 of the values
+      Final digit  0  1  2  3  4  5  6  7  8  9
+      Times seen   0  0  0  0  0  3  0  0  0  0
+      Never seen: 0 1 2 3 4 6 7 8 9
+
+    """
+  with_tool(() => {
+    expect run_command("periods - -H 1F/0.1C -H 0.5C", input: input) == CommandResult { stdout }
+  })
+}
+
+test "periods gives each unfit value's reason, and warns if there are many" with scenarios {
+  input = "10.0\n10.5\n10.55\n-9999\nl2.2\nNA\n10.6\n"
+  stdout = """
+    Values that fit their period: 2. Strays: 0. Fit no history: 4. Missing: 1.
+
+    Period 1: line 1 to line 7, 2 values
+      1F/0.1C  best  can produce 2 of the values
+      Final digit  0  1  2  3  4  5  6  7  8  9
+      Times seen   1  0  0  0  0  1  1  0  0  0
+      Never seen: 1 2 3 4 7 8 9 (leaving out 1 value with more decimal places)
+      Warning: this stretch also has 4 values that no history fits, so the true history may not be a candidate.
+
+    Values that fit no history:
+      line 2  10.5   no history produces it
+      line 3  10.55  no history produces it
+      line 4  -9999  below absolute zero
+      line 5  l2.2   not a number
+
+    """
+  with_tool(() => {
+    expect run_command("periods - -H 1F/0.1C", input: input) == CommandResult { stdout }
+  })
+}
+
+test "a history that's in a file and in an option counts once" with scenarios {
+  stdout = """
+    Values that fit their period: 6. Strays: 0. Fit no history: 0. Missing: 0.
+
+    Period 1: line 1 to line 6, 6 values
+      0.5C/1C:half-even  tied for best  can produce 6 of the values
+      1C                 tied for best  can produce 6 of the values
+      Final digit  0  1  2  3  4  5  6  7  8  9
+      Times seen   2  0  1  0  1  0  1  0  1  0
+      Never seen: 1 3 5 7 9
+
+    """
+  command = "periods - --histories histories.txt -H 1.0C"
+  with_tool(() => {
+    write_file("histories.txt", "# Whole degrees\r\n1C\r\n\r\n0.5C/1C:half-even  # from halves\r\n")
+    expect run_command(command, input: "10\n12\n14\n16\n18\n20\n") == CommandResult { stdout }
+  })
+}
+
+test "a fine mean's frequencies don't count if the middle half spans under 1 °C" with scenarios {
+  stdout = """
+    Values that fit their period: 4. Strays: 0. Fit no history: 0. Missing: 0.
+
+    Period 1: line 1 to line 4, 4 values
+      0.1C             tied for best  can produce 4 of the values
+      0.5F/mean3/0.1C  tied for best  can produce 4 of the values
+      Final digit  0  1  2  3  4  5  6  7  8  9
+      Times seen   1  1  0  0  0  0  1  0  0  1
+      Never seen: 2 3 4 5 7 8
+
+    """
+  command = "periods - -H 0.5F/mean3/0.1C -H 0.1C"
+  with_tool(() => {
+    expect run_command(command, input: "10.6\n11.0\n11.9\n13.1\n") == CommandResult { stdout }
+  })
+}
