@@ -1,5 +1,7 @@
 // Reads a series from CSV. Every row becomes an entry, which keeps its value as it was written.
 
+part decimal_commas
+
 import csv
 import unicode
 import ./scales { Degrees, Temperature }
@@ -38,13 +40,13 @@ pub type Problem =
   | no_header
   | which_column
   | only_labels
-  | decimal_commas
-  | other_separator
   | unknown_column(Text)
   | repeated_column(Text)
   | ragged_row(line: Int)
   | ditto_mark(line: Int)
-  | from_decimal_commas(Problem)  // one that they would explain
+  | would_split_table        // most rows have another separator, and a cell with a decimal comma
+  | would_split_list         // most rows end in a number with a decimal comma, under one heading
+  | misshapen_list(Problem)  // a fault in the header or a row's length that decimal commas explain
 
 Problem is Shown {
   fn text(self) -> LogLine {
@@ -52,14 +54,14 @@ Problem is Shown {
       :no_header => "the first line has to name the columns. If it does, give --column"
       :which_column => "there are more than two columns, so name the values' with --column"
       :only_labels => "every column is a label, so name the values' with --column"
-      :decimal_commas => "the commas look like decimal commas, so write points. If they separate columns, give --column"
-      :other_separator => "the commas look like decimal commas, so name each column on the first line, and use one separator on every line. If the commas separate columns, give --column"
       :unknown_column(name) => "no column is called {name}"
       :repeated_column(name) => "more than one column is called {name}"
       :ragged_row(line) => "line {line} doesn't have as many cells as the first line"
       :ditto_mark(line) =>
         "line {line} has a lone quotation mark, which would join it to later lines"
-      :from_decimal_commas(problem) => "{problem}. If the commas are decimal commas, write points"
+      :would_split_table => "the commas look like decimal commas, so name each column on the first line, and use one separator on every line. If the commas separate columns, give --column"
+      :would_split_list => "the commas look like decimal commas, so write points. If they separate columns, give --column"
+      :misshapen_list(problem) => "{problem}. If the commas are decimal commas, write points"
     }
   }
 }
@@ -160,81 +162,34 @@ fn Layout.entry(self, columns: Columns, row: [Text], line: Int) -> Entry {
   Entry { line, label, archived: row[columns.value], content: @content_of(row[columns.value]) }
 }
 
-// The csv package can be misled by commas in headings and values. So a comma gives way to another
-// separator that's on every line.
-fn separator_of(text: Str) -> csv.Separator {
-  guess = csv.guess_separator(text)
-  if guess != ',' { return guess }
-
-  (first_line, _) = text.trim_start().cut('\n')
-  others: [csv.Separator; 3] = [';', '\t', '|']
-  others.first_where(other => {
-    first_line.trim_chars(ascii_set(" \t\r;|")).has(other)
-      and text.split('\n').all(line => line.is_blank() or line.has(other))
-  }) else guess
-}
+// A csv reader that looks out for rows that run over several lines.
+type RowReader { csv: csv.Reader, separator: csv.Separator, joined_lines: List<Int> = [] }
+  claim not @csv.is_exact()  // So it skips empty lines.
 
 // A quoted cell may have line breaks, but so does all that lies between two stray quotation marks.
 // If the first mark is a cell by itself, it's a ditto mark.
-fn note_line_breaks(row: [Text], line: Int, separator: u8, edit joined_lines: List<Int>) {
-  for cell in row {
+fn RowReader.next(edit self) -> Bool {
+  if not @csv.next() { return false }
+
+  line = @csv.line
+  for cell in @csv.row {
     if not cell.has('\n') { continue }
 
     start = cell.trim_chars(" ")[0]
-    if start == separator or start is '\r' | '\n' { fail Problem.ditto_mark(line) }
-    if joined_lines.last() != line { joined_lines.push(line) }
-  }
-}
-
-// Whether the text is one number with a decimal comma, such as 12,2, whatever spaces are around it.
-fn is_comma_number(text: Str) -> Bool {
-  (_, some(fraction)) = text.cut(',') else return false
-  has_digit(fraction) and plain_spelling(unicode.trim(text)).to_float() is not none
-}
-
-const other_separators = ascii_set(";\t|")
-
-// Whether cutting the line at another separator would leave such a number, as in 1871-01-01;12,2.
-fn has_comma_cell(line: Str) -> Bool {
-  line.find_in(other_separators) is not none
-    and line.split_in(other_separators).any(cell => is_comma_number(cell))
-}
-
-// The first line of each row, as it was written. Quotation marks may run a row over more lines.
-fn written_rows(text: Str) -> List<Str> {
-  var rows = List<Str>(), quotes = 0
-  for line in text.lines() {
-    if quotes % 2 == 0 and not line.is_empty() { rows.push(line) }
-    quotes += line.bytes.count(byte => byte == '"')
+    if start == @separator or start is '\r' | '\n' { fail Problem.ditto_mark(line) }
+    if @joined_lines.last() != line { @joined_lines.push(line) }
   }
 
-  rows
-}
-
-fn most_rows(rows: [Str], passes: fn(Str) -> Bool) -> Bool { rows.count(passes) > rows.size / 2 }
-
-// A list with decimal commas is refused for its shape, which doesn't tell the user what to mend.
-fn with_likely_cause(take problem: Problem, body: [Str]) -> Problem {
-  is_misshapen = problem is :no_header | :which_column | :ragged_row(_)
-  if is_misshapen and most_rows(body, is_comma_number) { return :from_decimal_commas(problem) }
-
-  problem
-}
-
-// Whether the label and the value could be the two halves of a number such as 12,2.
-fn may_be_split_number(entry: Entry) -> Bool {
-  if entry.archived.has('.') { return false }  // This settles most rows quickly.
-
-  whole = unicode.words(entry.label).last() else return false
-
-  // The second test leaves out a timestamp such as 18710101070000.
-  is_comma_number("{whole},{entry.archived}")
-    and Degrees.read(plain_spelling("{whole},0")) is not none
+  true
 }
 
 // A file's rows, as the csv package defines them. A cell is its bytes.
 spec fn rows_of(text: Str) -> List<List<List<u8>>> {
   csv.table_of(csv.without_bom(text, true), separator_of(text))
+}
+
+spec fn RowReader.rows_left(self) -> List<List<List<u8>>> {
+  csv.table_of(@csv.remaining(), @csv.separator_byte())
 }
 
 spec fn is_label(heading: [u8], layout: Layout) -> Bool {
@@ -295,62 +250,41 @@ pub fn parse(text: Str, layout: Layout) -> Series {
   }
 
   separator = separator_of(text)
-  var reader = csv.reader(text, separator), series = Series {}
-  if not reader.next() { return series }
+  var reader = RowReader { csv: csv.reader(text, separator), separator }
+  if not reader.next() { return Series {} }
 
-  note_line_breaks(reader.row, reader.line, separator, edit series.joined_lines)
-  first_row = reader.row
+  read_checking_commas(text, edit reader, layout)
+}
+
+// Takes a reader that's on the first row, and reads that and all the rest.
+fn read_series(edit reader: RowReader, layout: Layout) -> Series {
+  spec rows = [reader.csv.row.map(cell => copy cell.bytes)] + reader.rows_left()
+  first_row = reader.csv.row
   has_header = layout.is_header(first_row)
-  written = written_rows(text)
-  body = if has_header { written[1..] } else { written[..] }
-  if separator == ',' and not layout.names_a_column() and most_rows(body, has_comma_cell) {
-    fail Problem.other_separator
-  }
-
-  columns = layout.columns(first_row) catch e { fail with_likely_cause(e, body) }
-  first = layout.entry(columns, first_row, reader.line)
+  columns = layout.columns(first_row)
+  first = layout.entry(columns, first_row, reader.csv.line)
+  var series = Series {}
   if not has_header { series.entries.push(first) }
 
   spec skipped = 1 - series.entries.size
   while reader.next() {
-    invariant not reader.is_exact() and reader.separator_byte() == separator
     invariant 1 <= skipped + series.entries.size <= rows.size
-    invariant rows[skipped + series.entries.size..]
-      == csv.table_of(reader.remaining(), reader.separator_byte())
+    invariant rows[skipped + series.entries.size..] == reader.rows_left()
     invariant are_copied(
       series.entries,
       rows[skipped..skipped + series.entries.size],
       columns.value,
     )
 
-    note_line_breaks(reader.row, reader.line, separator, edit series.joined_lines)
-    entry = layout.entry(columns, reader.row, reader.line) catch e {
-      fail with_likely_cause(e, body)
-    }
-
-    series.entries.push(entry)
+    series.entries.push(layout.entry(columns, reader.csv.row, reader.csv.line))
   }
 
-  if layout.names_a_column() { return series }
-
-  if has_header and not is_plainly_header(first_row, series.entries) {
+  if has_header
+      and not layout.names_a_column()
+      and not is_plainly_header(first_row, series.entries) {
     series.doubtful_header = first
   }
 
-  if separator == ',' {
-    // A table's rows count too, since a file may mix them with a list's.
-    var doubted = 0
-    for at, entry in series.entries {
-      if may_be_split_number(entry) or has_comma_cell(body[at]) { doubted += 1 }
-    }
-
-    series.has_doubtful_commas = doubted > series.entries.size / 2
-
-    // A space after the header's comma alone shows that it's one heading, as in "Temp, °C".
-    if series.has_doubtful_commas and first.archived.starts_with(" ") {
-      fail Problem.decimal_commas
-    }
-  }
-
+  series.joined_lines = reader.joined_lines
   series
 }

@@ -58,8 +58,8 @@ test "a decimal comma and a printer's minus sign are understood" {
 }
 
 test "a list with decimal commas isn't mistaken for two columns" {
-  expect contents("12,2\n12,8\n") fails Problem.from_decimal_commas(:no_header)
-  expect contents("temp\n12,2\n12,8\n") fails Problem.from_decimal_commas(:ragged_row(2))
+  expect contents("12,2\n12,8\n") fails Problem.misshapen_list(:no_header)
+  expect contents("temp\n12,2\n12,8\n") fails Problem.misshapen_list(:ragged_row(2))
 }
 
 test "whole degrees beside whole labels are read, and doubted unless a column is named" {
@@ -131,12 +131,12 @@ test "a table with decimal commas is read whole or refused, whatever else is in 
 
 test "a table is refused for its decimal commas if over half of its rows have them" {
   rows = each("a;1,2", "a;1,2\n\n\nb|\u{2212}3,4\nc,5.0", "a\t12,199999809", "a;1,2\nb;3,4\nc")
-  expect contents("day,t\n{rows}") fails Problem.other_separator
+  expect contents("day,t\n{rows}") fails Problem.would_split_table
   expect contents("day,t\na;1,2\nb,3.0\n") == [:number(2), :number(3)]
 }
 
 test "a row that runs over several lines counts once toward that half" {
-  expect contents("day,t\na;1,2\nb;3,4\n\"c\nd\ne\",5.0\n") fails Problem.other_separator
+  expect contents("day,t\na;1,2\nb;3,4\n\"c\nd\ne\",5.0\n") fails Problem.would_split_table
   expect contents("day,t\n\"a\nb;1,2\nc;3,4\nd;5,6\ne\",7.0\n") == [:number(7)]
 }
 
@@ -189,14 +189,14 @@ test "a list with decimal commas is refused or doubted, however its lines are wr
   if is_table {
     expect contents(each(spaced, tight)) fails
   } else {
-    expect contents(spaced) fails Problem.decimal_commas
+    expect contents(spaced) fails Problem.would_split_list
     expect parse(tight, Layout {}).has_doubtful_commas
   }
 }
 
 test "neither many decimal places nor a mix of layouts hides decimal commas" {
   rows = each(" 0,000000191", "1871-01-01;12,2\n1871-01-02 -3,3")
-  expect contents("Temp, °C\n{rows}") fails Problem.decimal_commas
+  expect contents("Temp, °C\n{rows}") fails Problem.would_split_list
 }
 
 test "a remark may run over several lines, and its row is flagged" {
