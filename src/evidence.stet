@@ -5,50 +5,16 @@
 // Fahrenheit degrees reach only 18 in 100 of the Celsius tenths, but each of those from 5.6 times
 // the width. A step and its mean of N count as one step of 1/N the size, so that history's widths
 // are measured in Nths of a tick.
-//
-// A score is the logarithm of such a chance, in millionths. It's a whole number so that sums don't
-// depend on their order, and equal fits come out exactly equal.
 
 part proofs/evidence
 
 import ./fractions { is_lowest, lowest_terms, lowest_terms_are_unique }
 import ./histories { History, Origin, produces, sent_through }
 import ./observations { Observation, mean_of }
+import ./odds { score_of }
 import ./scales { Scale }
 import ./stages { Stage }
 import ./steps { Rounding, Step, StepSize, chosen_mark, position, rounded }
-
-const score_unit = 1_000_000.0
-
-// As in "100 to 1".
-pub type Odds = Int where it >= 1
-
-// Looking for larger factors could take seconds, and ordinary steps and odds don't have two.
-const largest_factor = 1000
-
-fn rounded_logarithm(number: Int) -> Int {
-  (F64(number).ln() * score_unit).round().to_int() else panic("the logarithm of an Int is below 44")
-}
-
-// Each prime factor is rounded by itself, so that three scores of 2 to 1 are exactly one of 8 to 1.
-pub fn score_of(odds: Odds) -> Int {
-  var rest: Int = odds, score = 0
-  for factor in 2..=largest_factor {
-    if factor * factor > rest { break }
-
-    var times = 0
-    while rest % factor == 0 {
-      rest /= factor
-      times += 1
-    }
-
-    if times > 0 { score += times * rounded_logarithm(factor) }
-  }
-
-  score + rounded_logarithm(rest)
-}
-
-pub fn odds_of(score: Int) -> F64 { (F64(score) / score_unit).exp() }
 
 // The rule that a rounding follows on one side of zero.
 table one_sided(rounding: Rounding, is_negative: Bool) -> Rounding {

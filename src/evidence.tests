@@ -1,5 +1,6 @@
 import ./helpers { archive, candidates_of }
 import ./notation { parse_history }
+import ./odds { odds_of, score_of }
 import ./scales { Degrees, Scale }
 
 const temperate = Scale.celsius.ticks(15)
@@ -18,20 +19,6 @@ expect lead("1F/0.1C", "0.1C", 12.3) == "0.001"
 test "a value that two Fahrenheit tenths lead to is likelier than one that just one does" {
   expect lead("0.1F/0.1C", "0.1C", 12.2) == "1.111"
   expect lead("0.1F/0.1C", "0.1C", 12.5) == "0.556"
-}
-
-type Factor = Int where 1 <= it <= 1000
-type Factors = List<Factor> where it.size <= 6
-
-test "odds that multiply to the same have scores that add up to the same" (factors: Factors) {
-  var product = 1
-  for factor in factors { product *= factor }
-
-  expect factors.sum(factor => score_of(factor)) == score_of(product)
-}
-
-test "a score stands for its odds" (odds: Odds) {
-  expect (odds_of(score_of(odds)) / F64(odds) - 1.0).abs() < 0.0001
 }
 
 // Sends a fine grid of temperatures forward through the history, and measures those that give the

@@ -1,8 +1,9 @@
 // The whole investigation of one series, from its entries to a verdict on each.
 
 import ./candidates { Candidates }
-import ./evidence { Odds, must_tie, score_of }
+import ./evidence { must_tie }
 import ./histories { History, produces }
+import ./odds { Odds, score_of }
 import ./periods { Period, are_tied, has_right_fits, is_division, is_unbeaten }
 import ./proposals { Offer, is_honest }
 import ./scales { Scale, Temperature, absolute_zero, is_beyond_weather }

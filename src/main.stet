@@ -4,10 +4,10 @@ import cli
 import io
 import ./candidates { Candidates }
 import ./catalog
-import ./evidence { Odds }
 import ./findings { Caution, Findings }
 import ./histories { History }
 import ./notation
+import ./odds { Odds }
 import ./readings
 import ./report
 import ./scales { Temperature, is_beyond_weather }

@@ -4,9 +4,9 @@ import printf
 import unicode
 import ./candidates { Candidates }
 import ./catalog { absent_digits }
-import ./evidence { odds_of }
 import ./findings { Explained, Findings, Unfit }
 import ./notation { history_text }
+import ./odds { odds_of }
 import ./periods { Fit, Period }
 import ./scales { places_of }
 import ./series { Entry }
