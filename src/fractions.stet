@@ -14,6 +14,8 @@ pub spec fn is_lowest(terms: (Int, Int), numerator: Int, denominator: Int) -> Bo
 }
 
 // Returns the same fraction with the smallest denominator, which it finds by trying each in turn.
+// Dividing by the gcd would give the same terms, but would need a lemma to prove them the lowest.
+// The loop shows that directly, and it's short, since a mean has at most 24 readings.
 pub fn lowest_terms(numerator: Int, denominator: Int) -> (Int, Int) {
   require denominator > 0
   claim is_lowest(result, numerator, denominator)

@@ -41,6 +41,8 @@ pub proof fn tick_is_exact(total: Int, parts: Int, even: Int) {
   claim (tick_of(total, parts) > even) == (total > even * parts)
 }
 
+// The floor and the ceiling count pairs of ticks. If the quotient is an even tick, each is half of
+// it. Otherwise they're halves of the even ticks on either side, and add up to the odd one between.
 pub fn divide_ticks(total: Int, parts: Int) -> Int {
   require parts > 0
   claim result == tick_of(total, parts)
