@@ -9,6 +9,7 @@ import ./proposals { Offer, is_honest }
 import ./scales { Scale, Temperature, absolute_zero, is_beyond_weather }
 import ./search { is_plausible, is_problem }
 import ./series { Entry, Flaw }
+import ./widths { spread_of }
 
 const coldest_weather = Scale.celsius.ticks(-90)
 const hottest_weather = Scale.celsius.ticks(60)
@@ -113,7 +114,7 @@ fn sift(entries: [Entry], candidates: Candidates) -> Sifted {
 }
 
 fn spread_in_ticks(values: [Temperature], scale: Scale) -> Int {
-  evidence.spread_of(values.map(value => scale.ticks(value)))
+  spread_of(values.map(value => scale.ticks(value)))
 }
 
 // A row of scores for each value.
