@@ -1,7 +1,7 @@
 // The whole investigation of one series, from its entries to a verdict on each.
 
 import ./candidates { Candidates }
-import ./evidence { must_tie }
+import ./evidence
 import ./histories { History, produces }
 import ./odds { Odds, score_of }
 import ./periods { Period, are_tied, has_right_fits, is_division, is_unbeaten }
@@ -9,6 +9,7 @@ import ./proposals { Offer, is_honest }
 import ./scales { Scale, Temperature, absolute_zero, is_beyond_weather }
 import ./search { is_plausible, is_problem }
 import ./series { Entry, Flaw }
+import ./ties { must_tie }
 import ./widths { spread_of }
 
 const coldest_weather = Scale.celsius.ticks(-90)
@@ -354,7 +355,7 @@ pub proof fn ties_are_kept(
     search.equal_scores_are_equally_plausible(
       found.scores, count, change_cost, margin, at, other, one,
     )
-    evidence.tied_histories_give_same_values(
+    ties.tied_histories_give_same_values(
       candidates.histories[one],
       candidates.histories[other],
       candidates.scale.ticks(each.value),

@@ -1,4 +1,4 @@
-part of evidence
+part of ties
 
 // The finer step of these two pairs leaves no mark unreached, and makes a pattern of 5 °C.
 proof fn finer_step_changes_nothing(fine: Step, coarse: Step, spread: Int) {
@@ -35,7 +35,7 @@ proof fn finer_step_changes_nothing(fine: Step, coarse: Step, spread: Int) {
   }
 }
 
-proof fn tied_histories_fit_alike(first: History, second: History, value: Int, spread: Int) {
+pub proof fn tied_histories_fit_alike(first: History, second: History, value: Int, spread: Int) {
   require must_tie(first, second, spread)
   require fit_of(first, value, spread) returns _, fit_of(second, value, spread) returns _
   claim fit_of(first, value, spread) == fit_of(second, value, spread)
