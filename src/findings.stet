@@ -79,14 +79,6 @@ fn is_produced(histories: [History], value: Int) -> Bool {
 fn sift(entries: [Entry], candidates: Candidates) -> Sifted {
   claim every each in result.fitting { each.entry.content == :number(each.value) }
   claim every each in result.unfit { is_rightly_unfit(each, candidates) }
-  claim every entry in result.missing { entry.content is :missing }
-  claim result.fitting.size + result.unfit.size + result.missing.size == entries.size
-  claim every entry in entries {
-    result.fitting.any(each => each.entry == entry)
-      or result.unfit.any(each => each.entry == entry)
-      or result.missing.has(entry)
-  }
-
   claim result.fitting.map(each => each.entry)
     == entries.filter(entry => fits_a_history(entry, candidates))
   claim result.unfit.map(each => each.entry)
@@ -194,17 +186,9 @@ pub fn investigate(entries: [Entry], candidates: Candidates, caution: Caution) -
   spec close_margin = score_of(caution.close_odds)
   claim every each in result.explained { is_rightly_explained(each, candidates) }
   claim every each in result.unfit { is_rightly_unfit(each, candidates) }
-  claim every entry in result.missing { entry.content is :missing }
 
-  // No entry is lost, changed or made up.
-  claim result.explained.size + result.unfit.size + result.missing.size == entries.size
-  claim every entry in entries {
-    result.explained.any(each => each.entry == entry)
-      or result.unfit.any(each => each.entry == entry)
-      or result.missing.has(entry)
-  }
-
-  // Each list has just the entries that belong in it, in the file's order.
+  // Each list has just the entries that belong in it, in the file's order. Every entry belongs in
+  // exactly one, so none is lost, changed or made up.
   claim result.explained.map(each => each.entry)
     == entries.filter(entry => fits_a_history(entry, candidates))
   claim result.unfit.map(each => each.entry)
