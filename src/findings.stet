@@ -1,13 +1,15 @@
 // The whole investigation of one series, from its entries to a verdict on each.
 
+part proofs/findings
+
 import ./candidates { Candidates }
 import ./evidence
 import ./histories { History, produces }
 import ./odds { Odds, score_of }
-import ./periods { Period, are_tied, has_right_fits, is_division, is_unbeaten }
-import ./proposals { Offer, is_honest }
+import ./periods { Division, Period, are_tied, has_right_fits, is_division, is_unbeaten }
+import ./proposals { Offer, follows_plausible, is_honest }
 import ./scales { Scale, Temperature, absolute_zero, is_beyond_weather }
-import ./search { is_plausible, is_problem }
+import ./search { is_plausible, is_problem, lists_plausible }
 import ./series { Entry, Flaw }
 import ./ties { must_tie }
 import ./widths { spread_of }
@@ -179,6 +181,50 @@ spec fn agrees_with_period(
   } and explained.is_stray == every fit in period.fits { not explained.offer.includes(fit.history) }
 }
 
+// The value at this position has the offer and the period that the division gives it.
+spec fn follows_division(
+  explained: Explained,
+  at: Int,
+  division: Division,
+  candidates: Candidates,
+) -> Bool {
+  period = division.periods.get(explained.period) else return false
+  plausible = division.plausible.get(at) else return false
+  ticks = candidates.scale.ticks(explained.value)
+  period.start <= at < period.end
+    and is_honest(explained.offer, candidates.histories, ticks)
+    and follows_plausible(explained.offer, candidates.histories, ticks, plausible)
+    and explained.is_stray == every fit in period.fits { not explained.offer.includes(fit.history) }
+}
+
+fn explain_each(fitting: [Fitting], division: Division, candidates: Candidates) -> List<Explained> {
+  proved require is_division(division.periods, fitting.size)
+  claim result.size == fitting.size and every at, each in result {
+    each.entry == fitting[at].entry
+      and each.value == fitting[at].value
+      and follows_division(each, at, division, candidates)
+  }
+
+  var explained = List<Explained>()
+  for number, period in division.periods {
+    invariant explained.size == if number == 0 { 0 } else { division.periods[number - 1].end }
+
+    for at in period.start..period.end {
+      invariant explained.size == at
+
+      Fitting { entry, value } = fitting[at]
+      ticks = candidates.scale.ticks(value)
+      offer = proposals.offer(candidates.histories, ticks, division.plausible[at])
+      is_stray = not period.fits.any(fit => offer.includes(fit.history))
+      next = Explained { entry, value, period: number, is_stray, offer }
+      prove follows_division(next, at, division, candidates)
+      explained.push(next)
+    }
+  }
+
+  explained
+}
+
 pub fn investigate(entries: [Entry], candidates: Candidates, caution: Caution) -> Findings {
   spec count = candidates.histories.size
   spec stray_cost = score_of(caution.stray_odds)
@@ -225,63 +271,35 @@ pub fn investigate(entries: [Entry], candidates: Candidates, caution: Caution) -
 
   Sifted { fitting, unfit, missing } = sift(entries, candidates)
   scores = score_each(fitting.map(each => each.value), candidates, score_of(caution.stray_odds))
-  margin = score_of(caution.close_odds)
-  found = search.search(scores, candidates.histories.size, score_of(caution.change_odds), margin)
-  divided = periods.divide(scores, found.best, margin)
-  proof periods.division_is_unbeaten(divided, scores, count, change_cost, margin, found.best)
-  proof periods.periods_are_apart(divided, scores.size)
+  division = periods.best_division(
+    scores,
+    candidates.histories.size,
+    score_of(caution.change_odds),
+    score_of(caution.close_odds),
+  )
+  explained = explain_each(fitting, division, candidates)
 
-  var explained = List<Explained>(), period = 0
-  for at, Fitting { entry, value } in fitting {
-    invariant every done in 0..at {
-      explained[done].entry == fitting[done].entry and explained[done].value == fitting[done].value
-    }
-
-    invariant at == fitting.size
-      or (0 <= period < divided.size and divided[period].start <= at <= divided[period].end)
-
-    invariant every done, each in explained {
-      is_rightly_offered(
-        each.offer,
-        candidates.scale.ticks(each.value),
-        done,
-        candidates.histories,
-        scores,
-        change_cost,
-        margin,
-      )
-    }
-
-    if at == divided[period].end { period += 1 }
-    ticks = candidates.scale.ticks(value)
-    offer = proposals.offer(candidates.histories, ticks, found.plausible[at])
-    prove every history in 0..count {
-      found.plausible[at].has(history)
-        == is_plausible(scores, count, change_cost, margin, at, history)
-    }
-
-    prove is_rightly_offered(offer, ticks, at, candidates.histories, scores, change_cost, margin)
-    prove every fit in divided[period].fits {
-      is_plausible(scores, count, change_cost, margin, at, fit.history)
-    } by {
-      periods.fit_is_plausible(
-        divided[period],
-        scores,
-        count,
-        change_cost,
-        margin,
-        found.best,
-        fit,
-        at,
-      )
-    }
-
-    is_stray = not divided[period].fits.any(fit => offer.includes(fit.history))
-    explained.push(Explained { entry, value, period, is_stray, offer })
+  proof periods.periods_are_apart(division.periods, scores.size)
+  prove explained.map(each => each.value) == fitting.map(each => each.value)
+  prove every at, each in explained {
+    ticks = candidates.scale.ticks(each.value)
+    is_rightly_offered(
+      each.offer, ticks, at, candidates.histories, scores, change_cost, close_margin,
+    )
+  } by {
+    plausible_offer_is_right(
+      each.offer,
+      candidates.scale.ticks(each.value),
+      at,
+      candidates.histories,
+      scores,
+      change_cost,
+      close_margin,
+      division.plausible[at],
+    )
   }
 
-  prove explained.map(each => each.value) == fitting.map(each => each.value)
-  Findings { explained, unfit, missing, periods: divided, scores: proof_only(scores) }
+  Findings { explained, unfit, missing, periods: division.periods, scores: proof_only(scores) }
 }
 
 // The explained values that are too cold or too hot for weather, and so may be gap markers.

@@ -1,8 +1,10 @@
-// Turns the best assignment into periods. Positions and scores are as in search.stet.
+// Divides a series into periods. Positions and scores are as in search.stet.
 
 part proofs/periods
 
-import ./search { comes_close, is_assignment, is_plausible, is_problem, score_alike }
+import ./search {
+  Search, comes_close, is_assignment, is_plausible, is_problem, lists_plausible, score_alike,
+}
 
 pub data Period {
   start: Int,
@@ -15,6 +17,11 @@ pub data Period {
 pub data Fit {
   history: Int,
   shortfall: Int,  // how far its score is below the best, so 0 for each one in a tie
+}
+
+pub data Division {
+  periods: List<Period>,
+  plausible: List<List<Int>>,  // at each position, the histories of all divisions that come close
 }
 
 // The periods follow one another from the first position to the last, and none is empty.
@@ -169,7 +176,8 @@ fn runs(best: [Int]) -> List<(Int, Int)> {
   found
 }
 
-pub fn divide(scores: [List<Int>], best: [Int], margin: Int) -> List<Period> {
+// Turns the best assignment into periods.
+fn divide(scores: [List<Int>], best: [Int], margin: Int) -> List<Period> {
   require margin >= 0, scores.size == best.size, scores.all(row => row.size > 0)
   claim is_division(result, best.size)
   claim every period in result {
@@ -201,4 +209,38 @@ pub fn divide(scores: [List<Int>], best: [Int], margin: Int) -> List<Period> {
   }
 
   periods
+}
+
+pub fn best_division(scores: [List<Int>], count: Int, change_cost: Int, margin: Int) -> Division {
+  claim is_problem(scores, count, change_cost)
+  claim is_division(result.periods, scores.size)
+  claim is_unbeaten(result.periods, scores, count, change_cost)
+  claim every period in result.periods { has_right_fits(period, scores, count, margin) }
+  claim result.plausible.size == scores.size and every at, listed in result.plausible {
+    lists_plausible(scores, count, change_cost, margin, at, listed)
+  }
+
+  // A history that fits a period is plausible for each of its values.
+  claim every period in result.periods {
+    every at in period.start..period.end {
+      every fit in period.fits {
+        is_plausible(scores, count, change_cost, margin, at, fit.history)
+      }
+    }
+  }
+
+  Search { best, plausible } = search.search(scores, count, change_cost, margin)
+  periods = divide(scores, best, margin)
+  proof division_is_unbeaten(periods, scores, count, change_cost, margin, best)
+  prove every period in periods {
+    every at in period.start..period.end {
+      every fit in period.fits {
+        is_plausible(scores, count, change_cost, margin, at, fit.history)
+      }
+    }
+  } by {
+    fit_is_plausible(period, scores, count, change_cost, margin, best, fit, at)
+  }
+
+  Division { periods, plausible }
 }

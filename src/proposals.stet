@@ -105,18 +105,27 @@ pub spec fn may_be_stray(histories: [History], value: Int, plausible: [Int]) -> 
   }
 }
 
+// Of the histories that can produce the value, just the plausible ones are offered, or else all of
+// them if it may be a stray.
+pub spec fn follows_plausible(
+  offer: Offer,
+  histories: [History],
+  value: Int,
+  plausible: [Int],
+) -> Bool {
+  every at, history in histories {
+    offer.includes(at)
+      == (produces(history, value)
+        and (plausible.has(at) or may_be_stray(histories, value, plausible)))
+  }
+}
+
 // Takes a value that some history can produce, and the histories that are plausible at its place
 // in the series. If one of those would make it a stray, it could have come from anywhere, so every
 // history that can produce it is offered.
 pub fn offer(histories: [History], value: Int, plausible: [Int]) -> Offer {
   claim is_honest(result, histories, value)
-
-  // Those histories are offered, and no others.
-  claim every at, history in histories {
-    result.includes(at)
-      == (produces(history, value)
-        and (plausible.has(at) or may_be_stray(histories, value, plausible)))
-  }
+  claim follows_plausible(result, histories, value, plausible)
 
   possible = every_proposal(histories, value)
   offers_all = plausible.any(history => not possible.any(each => each.history == history))

@@ -53,6 +53,20 @@ pub spec fn is_plausible(
   }
 }
 
+// The list has every history that's plausible at this position, and nothing else.
+pub spec fn lists_plausible(
+  scores: [List<Int>],
+  count: Int,
+  change_cost: Int,
+  margin: Int,
+  at: Int,
+  listed: [Int],
+) -> Bool {
+  every history in listed { 0 <= history < count } and every history in 0..count {
+    listed.has(history) == is_plausible(scores, count, change_cost, margin, at, history)
+  }
+}
+
 fn highest(totals: [Int]) -> Int { totals[leader(totals)] }
 
 fn leader(totals: [Int]) -> Int {

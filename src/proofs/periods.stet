@@ -59,7 +59,7 @@ proof fn first_periods_lose_nothing(
   }
 }
 
-pub proof fn division_is_unbeaten(
+proof fn division_is_unbeaten(
   periods: [Period],
   scores: [List<Int>],
   count: Int,
@@ -115,7 +115,7 @@ proof fn swap_adds_no_change(
 }
 
 // A history that fits a period is plausible for each of its values.
-pub proof fn fit_is_plausible(
+proof fn fit_is_plausible(
   period: Period,
   scores: [List<Int>],
   count: Int,
