@@ -152,17 +152,18 @@ spec fn is_rightly_offered(
   histories: [History],
   scores: [List<Int>],
   change_cost: Int,
-  margin: Int,
+  tolerance: Int,
 ) -> Bool {
   may_be_stray = any number, history in histories {
-    is_plausible(scores, histories.size, change_cost, margin, at, number)
+    is_plausible(scores, histories.size, change_cost, tolerance, at, number)
       and not produces(history, value)
   }
 
   every number, history in histories {
     offer.includes(number)
       == (produces(history, value)
-        and (may_be_stray or is_plausible(scores, histories.size, change_cost, margin, at, number)))
+        and (may_be_stray
+          or is_plausible(scores, histories.size, change_cost, tolerance, at, number)))
   }
 }
 
@@ -229,7 +230,7 @@ pub fn investigate(entries: [Entry], candidates: Candidates, caution: Caution) -
   spec count = candidates.histories.size
   spec stray_cost = score_of(caution.stray_odds)
   spec change_cost = score_of(caution.change_odds)
-  spec close_margin = score_of(caution.close_odds)
+  spec tolerance = score_of(caution.close_odds)
   claim every each in result.explained { is_rightly_explained(each, candidates) }
   claim every each in result.unfit { is_rightly_unfit(each, candidates) }
 
@@ -256,16 +257,14 @@ pub fn investigate(entries: [Entry], candidates: Candidates, caution: Caution) -
 
   claim is_problem(result.scores, count, change_cost)
   claim is_unbeaten(result.periods, result.scores, count, change_cost)
-  claim every period in result.periods {
-    has_right_fits(period, result.scores, count, close_margin)
-  }
+  claim every period in result.periods { has_right_fits(period, result.scores, count, tolerance) }
 
   // No history that fits equally well is kept from a value, and none is offered without a reason.
   claim every each in result.explained { agrees_with_period(each, result.periods, candidates) }
   claim every at, each in result.explained {
     ticks = candidates.scale.ticks(each.value)
     is_rightly_offered(
-      each.offer, ticks, at, candidates.histories, result.scores, change_cost, close_margin,
+      each.offer, ticks, at, candidates.histories, result.scores, change_cost, tolerance,
     )
   }
 
@@ -283,9 +282,7 @@ pub fn investigate(entries: [Entry], candidates: Candidates, caution: Caution) -
   prove explained.map(each => each.value) == fitting.map(each => each.value)
   prove every at, each in explained {
     ticks = candidates.scale.ticks(each.value)
-    is_rightly_offered(
-      each.offer, ticks, at, candidates.histories, scores, change_cost, close_margin,
-    )
+    is_rightly_offered(each.offer, ticks, at, candidates.histories, scores, change_cost, tolerance)
   } by {
     plausible_offer_is_right(
       each.offer,
@@ -294,7 +291,7 @@ pub fn investigate(entries: [Entry], candidates: Candidates, caution: Caution) -
       candidates.histories,
       scores,
       change_cost,
-      close_margin,
+      tolerance,
       division.plausible[at],
     )
   }
@@ -334,7 +331,7 @@ pub proof fn ties_are_kept(
   claim every each in found.explained { each.offer.includes(one) == each.offer.includes(other) }
 
   spec change_cost = score_of(caution.change_odds)
-  spec margin = score_of(caution.close_odds)
+  spec tolerance = score_of(caution.close_odds)
   prove every at, row in found.scores { row.size == count and row[one] == row[other] } by {
     prove evidence.scores(
       candidates.histories,
@@ -345,17 +342,17 @@ pub proof fn ties_are_kept(
   }
 
   prove every period in found.periods { are_tied(period, one, other) } by {
-    periods.equal_scores_tie(period, found.scores, count, margin, one, other)
+    periods.equal_scores_tie(period, found.scores, count, tolerance, one, other)
   }
 
   prove every at, each in found.explained {
     each.offer.includes(one) == each.offer.includes(other)
   } by {
     search.equal_scores_are_equally_plausible(
-      found.scores, count, change_cost, margin, at, one, other,
+      found.scores, count, change_cost, tolerance, at, one, other,
     )
     search.equal_scores_are_equally_plausible(
-      found.scores, count, change_cost, margin, at, other, one,
+      found.scores, count, change_cost, tolerance, at, other, one,
     )
     ties.tied_histories_give_same_values(
       candidates.histories[one],

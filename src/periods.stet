@@ -50,18 +50,24 @@ spec fn stretch_total(scores: [List<Int>], start: Int, end: Int, history: Int) -
 }
 
 // No history explains the period better than its first fit. Its fits are the histories that are
-// within the margin of that one, each with its true shortfall.
-pub spec fn has_right_fits(period: Period, scores: [List<Int>], count: Int, margin: Int) -> Bool {
+// within the tolerance of that one, each with its true shortfall.
+pub spec fn has_right_fits(
+  period: Period,
+  scores: [List<Int>],
+  count: Int,
+  tolerance: Int,
+) -> Bool {
   first = period.fits.first() else return false
   highest = stretch_total(scores, period.start, period.end, first.history)
   every fit in period.fits {
     0 <= fit.history < count
       and fit.shortfall == highest - stretch_total(scores, period.start, period.end, fit.history)
-      and fit.shortfall <= margin
+      and fit.shortfall <= tolerance
   }
     and every history in 0..count {
       shortfall = highest - stretch_total(scores, period.start, period.end, history)
-      shortfall >= 0 and if shortfall <= margin { period.fits.any(fit => fit.history == history) }
+      shortfall >= 0
+        and if shortfall <= tolerance { period.fits.any(fit => fit.history == history) }
     }
 }
 
@@ -98,17 +104,17 @@ pub spec fn is_unbeaten(
 }
 
 // Takes each history's total over a period.
-fn close_fits(totals: [Int], margin: Int) -> List<Fit> {
-  // A history is reported exactly when no other beats it by more than the margin.
+fn close_fits(totals: [Int], tolerance: Int) -> List<Fit> {
+  // A history is reported exactly when no other beats it by more than the tolerance.
   claim every history, total in totals {
-    result.any(fit => fit.history == history) == totals.all(other => other - total <= margin)
+    result.any(fit => fit.history == history) == totals.all(other => other - total <= tolerance)
   }
 
   // The best comes first, and each shortfall is measured from it.
-  claim if totals.size > 0 and margin >= 0 { result.size > 0 and result[0].shortfall == 0 }
+  claim if totals.size > 0 and tolerance >= 0 { result.size > 0 and result[0].shortfall == 0 }
   claim every fit in result {
     0 <= fit.history < totals.size
-      and 0 <= fit.shortfall <= margin
+      and 0 <= fit.shortfall <= tolerance
       and every total in totals { total <= totals[fit.history] + fit.shortfall }
       and any total in totals { total == totals[fit.history] + fit.shortfall }
   }
@@ -116,17 +122,17 @@ fn close_fits(totals: [Int], margin: Int) -> List<Fit> {
   best = totals.max() else return []
   var fits = List<Fit>()
   for history, total in totals {
-    if best - total <= margin { fits.push(Fit { history, shortfall: best - total }) }
+    if best - total <= tolerance { fits.push(Fit { history, shortfall: best - total }) }
   }
 
   // Saying this before the sort saves the prover a long search.
   prove every fit in fits {
     0 <= fit.history < totals.size
       and fit.shortfall == best - totals[fit.history]
-      and fit.shortfall <= margin
+      and fit.shortfall <= tolerance
   }
     and every history, total in totals {
-      if best - total <= margin { fits.has(Fit { history, shortfall: best - total }) }
+      if best - total <= tolerance { fits.has(Fit { history, shortfall: best - total }) }
     }
 
   fits.sorted_by(fit => fit.shortfall)
@@ -140,12 +146,12 @@ fn totals_of(scores: [List<Int>]) -> List<Int> {
 }
 
 // Takes what's lost on each value that a change is moved past, nearest first, and returns how many
-// it can be moved past while the whole loss is within the margin.
-fn slack(losses: [Int], margin: Int) -> Int {
+// it can be moved past while the whole loss is within the tolerance.
+fn slack(losses: [Int], tolerance: Int) -> Int {
   var lost = 0, farthest = 0
   for at, loss in losses {
     lost += loss
-    if lost <= margin { farthest = at + 1 }
+    if lost <= tolerance { farthest = at + 1 }
   }
 
   farthest
@@ -177,12 +183,12 @@ fn runs(best: [Int]) -> List<(Int, Int)> {
 }
 
 // Turns the best assignment into periods.
-fn divide(scores: [List<Int>], best: [Int], margin: Int) -> List<Period> {
-  require margin >= 0, scores.size == best.size, scores.all(row => row.size > 0)
+fn divide(scores: [List<Int>], best: [Int], tolerance: Int) -> List<Period> {
+  require tolerance >= 0, scores.size == best.size, scores.all(row => row.size > 0)
   claim is_division(result, best.size)
   claim every period in result {
     is_run(best, period.start, period.end)
-      and has_right_fits(period, scores, scores[period.start].size, margin)
+      and has_right_fits(period, scores, scores[period.start].size, tolerance)
   }
 
   var periods = List<Period>()
@@ -200,46 +206,51 @@ fn divide(scores: [List<Int>], best: [Int], margin: Int) -> List<Period> {
       // Each of the two periods keeps at least one value.
       before = scores[previous.start + 1..start].map(row => row[former] - row[current])
       after = scores[start..end - 1].map(row => row[current] - row[former])
-      earliest_start -= slack(before.reversed(), margin)
-      latest_start += slack(after, margin)
+      earliest_start -= slack(before.reversed(), tolerance)
+      latest_start += slack(after, tolerance)
     }
 
-    fits = close_fits(totals_of(scores[start..end]), margin)
+    fits = close_fits(totals_of(scores[start..end]), tolerance)
     periods.push(Period { start, end, earliest_start, latest_start, fits })
   }
 
   periods
 }
 
-pub fn best_division(scores: [List<Int>], count: Int, change_cost: Int, margin: Int) -> Division {
+pub fn best_division(
+  scores: [List<Int>],
+  count: Int,
+  change_cost: Int,
+  tolerance: Int,
+) -> Division {
   claim is_problem(scores, count, change_cost)
   claim is_division(result.periods, scores.size)
   claim is_unbeaten(result.periods, scores, count, change_cost)
-  claim every period in result.periods { has_right_fits(period, scores, count, margin) }
+  claim every period in result.periods { has_right_fits(period, scores, count, tolerance) }
   claim result.plausible.size == scores.size and every at, listed in result.plausible {
-    lists_plausible(scores, count, change_cost, margin, at, listed)
+    lists_plausible(scores, count, change_cost, tolerance, at, listed)
   }
 
   // A history that fits a period is plausible for each of its values.
   claim every period in result.periods {
     every at in period.start..period.end {
       every fit in period.fits {
-        is_plausible(scores, count, change_cost, margin, at, fit.history)
+        is_plausible(scores, count, change_cost, tolerance, at, fit.history)
       }
     }
   }
 
-  Search { best, plausible } = search.search(scores, count, change_cost, margin)
-  periods = divide(scores, best, margin)
-  proof division_is_unbeaten(periods, scores, count, change_cost, margin, best)
+  Search { best, plausible } = search.search(scores, count, change_cost, tolerance)
+  periods = divide(scores, best, tolerance)
+  proof division_is_unbeaten(periods, scores, count, change_cost, tolerance, best)
   prove every period in periods {
     every at in period.start..period.end {
       every fit in period.fits {
-        is_plausible(scores, count, change_cost, margin, at, fit.history)
+        is_plausible(scores, count, change_cost, tolerance, at, fit.history)
       }
     }
   } by {
-    fit_is_plausible(period, scores, count, change_cost, margin, best, fit, at)
+    fit_is_plausible(period, scores, count, change_cost, tolerance, best, fit, at)
   }
 
   Division { periods, plausible }

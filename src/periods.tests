@@ -5,7 +5,7 @@ test "ties and near ties are all reported, best first" {
   expect close_fits([7, 9, 6, 9], 0) == [fit(1, 0), fit(3, 0)]
 }
 
-test "a change may lie anywhere that costs no more than the margin" {
+test "a change may lie anywhere that costs no more than the tolerance" {
   scores: List<List<Int>> = [[9, 0], [9, 0], [2, 0], [0, 5], [4, 0], [0, 9], [0, 9]]
   expect divide(scores, [0, 0, 0, 1, 1, 1, 1], 2) == [
     Period { start: 0, end: 3, earliest_start: 0, latest_start: 0, fits: [fit(0, 0)] },
@@ -34,12 +34,12 @@ type Small = Int where 0 <= it <= 6
 test "a change's leeway agrees with trying it in every place" (
   rows: List<(Small, Small)>,
   cost: Small,
-  margin: Small,
+  tolerance: Small,
 ) {
   var scores = List<List<Int>>()
   for (a, b) in rows { scores.push([a, b]) }
-  best = search.search(scores, 2, cost, margin).best
-  found = divide(scores, best, margin)
+  best = search.search(scores, 2, cost, tolerance).best
+  found = divide(scores, best, tolerance)
   for at in 1..found.size {
     (former, current) = (found[at - 1], found[at])
     totals = List.filled_by(current.end, change => {
@@ -53,7 +53,7 @@ test "a change's leeway agrees with trying it in every place" (
 
     var close = List<Int>()
     for change in former.start + 1..current.end {
-      if totals[change] >= totals[current.start] - margin { close.push(change) }
+      if totals[change] >= totals[current.start] - tolerance { close.push(change) }
     }
 
     expect close.first() == current.earliest_start and close.last() == current.latest_start

@@ -2,7 +2,8 @@
 //
 // `scores[at][history]` is how well a history explains the value at a position. An assignment
 // names a history for each position. Its total is the sum of those scores, less `change_cost` for
-// each place where the history changes. This is the Viterbi algorithm, run from both ends.
+// each place where the history changes. It comes close if it's within `tolerance` of the best,
+// which is the score of the close odds. This is the Viterbi algorithm, run from both ends.
 
 part proofs/search
 
@@ -24,17 +25,17 @@ pub spec fn total(scores: [List<Int>], change_cost: Int, choices: [Int]) -> Int 
   total(scores, change_cost, choices[..at]) + score - cost
 }
 
-// It's an assignment, and no other beats it by more than the margin.
+// It's an assignment, and no other beats it by more than the tolerance.
 pub spec fn comes_close(
   scores: [List<Int>],
   count: Int,
   change_cost: Int,
-  margin: Int,
+  tolerance: Int,
   choices: [Int],
 ) -> Bool {
   is_assignment(choices, scores.size, count) and every rival: List<Int> {
     if is_assignment(rival, scores.size, count) {
-      total(scores, change_cost, rival) - total(scores, change_cost, choices) <= margin
+      total(scores, change_cost, rival) - total(scores, change_cost, choices) <= tolerance
     }
   }
 }
@@ -44,12 +45,12 @@ pub spec fn is_plausible(
   scores: [List<Int>],
   count: Int,
   change_cost: Int,
-  margin: Int,
+  tolerance: Int,
   at: Int,
   history: Int,
 ) -> Bool {
   any choices: List<Int> {
-    comes_close(scores, count, change_cost, margin, choices) and choices.get(at) == history
+    comes_close(scores, count, change_cost, tolerance, choices) and choices.get(at) == history
   }
 }
 
@@ -58,12 +59,12 @@ pub spec fn lists_plausible(
   scores: [List<Int>],
   count: Int,
   change_cost: Int,
-  margin: Int,
+  tolerance: Int,
   at: Int,
   listed: [Int],
 ) -> Bool {
   every history in listed { 0 <= history < count } and every history in 0..count {
-    listed.has(history) == is_plausible(scores, count, change_cost, margin, at, history)
+    listed.has(history) == is_plausible(scores, count, change_cost, tolerance, at, history)
   }
 }
 
@@ -153,9 +154,8 @@ pub fn is_problem(scores: [List<Int>], count: Int, change_cost: Int) -> Bool {
   count > 0 and change_cost >= 0 and scores.all(row => row.size == count)
 }
 
-// `count` is the number of histories. An assignment comes close if it's within `margin` of the
-// best.
-pub fn search(scores: [List<Int>], count: Int, change_cost: Int, margin: Int) -> Search {
+// `count` is the number of histories.
+pub fn search(scores: [List<Int>], count: Int, change_cost: Int, tolerance: Int) -> Search {
   require is_problem(scores, count, change_cost)
   claim is_assignment(result.best, scores.size, count) and result.plausible.size == scores.size
 
@@ -169,7 +169,8 @@ pub fn search(scores: [List<Int>], count: Int, change_cost: Int, margin: Int) ->
   // Whatever ties with it or comes close has its history among the plausible, at every position.
   claim every other: List<Int> {
     if is_assignment(other, scores.size, count)
-        and total(scores, change_cost, other) >= total(scores, change_cost, result.best) - margin {
+        and total(scores, change_cost, other)
+          >= total(scores, change_cost, result.best) - tolerance {
       every at in 0..scores.size { result.plausible[at].has(other[at]) }
     }
   }
@@ -177,14 +178,14 @@ pub fn search(scores: [List<Int>], count: Int, change_cost: Int, margin: Int) ->
   // And nothing else is plausible.
   claim every at in 0..scores.size {
     every history in result.plausible[at] {
-      0 <= history < count and is_plausible(scores, count, change_cost, margin, at, history)
+      0 <= history < count and is_plausible(scores, count, change_cost, tolerance, at, history)
     }
   }
 
   ahead = totals_to_end(scores, count, change_cost)
   behind = totals_from_start(scores, count, change_cost)
   best = best_assignment(scores, count, change_cost, ahead)
-  needed = highest(ahead[0]) - margin
+  needed = highest(ahead[0]) - tolerance
   var plausible = List<List<Int>>()
   for at, row in scores {
     plausible.push(histories_reaching(needed, behind[at + 1], row, ahead[at]))
@@ -202,10 +203,10 @@ pub fn search(scores: [List<Int>], count: Int, change_cost: Int, margin: Int) ->
 
   prove every at in 0..scores.size {
     every history in plausible[at] {
-      is_plausible(scores, count, change_cost, margin, at, history)
+      is_plausible(scores, count, change_cost, tolerance, at, history)
     }
   } by {
-    bound_is_reached(scores, count, change_cost, margin, behind, ahead, at, history)
+    bound_is_reached(scores, count, change_cost, tolerance, behind, ahead, at, history)
   }
 
   Search { best, plausible }

@@ -16,14 +16,14 @@ fn plain_total(scores: [List<Int>], change_cost: Int, assignment: [Int]) -> Int 
   sum
 }
 
-test "the search agrees with trying every assignment" (rows: Rows, cost: Small, margin: Small) {
+test "the search agrees with trying every assignment" (rows: Rows, cost: Small, tolerance: Small) {
   var scores = List<List<Int>>()
   for (a, b, c) in rows { scores.push([a, b, c]) }
   assignments = every_assignment(scores.size)
   top = assignments.map(each => plain_total(scores, cost, each)).max() else panic("there's one")
-  close = assignments.filter(each => plain_total(scores, cost, each) >= top - margin)
+  close = assignments.filter(each => plain_total(scores, cost, each) >= top - tolerance)
 
-  found = search(scores, 3, cost, margin)
+  found = search(scores, 3, cost, tolerance)
   expect found.best.size == scores.size and plain_total(scores, cost, found.best) == top
   for at in 0..scores.size {
     expect found.plausible[at]

@@ -7,10 +7,10 @@ proof fn plausible_offer_is_right(
   histories: [History],
   scores: [List<Int>],
   change_cost: Int,
-  margin: Int,
+  tolerance: Int,
   plausible: [Int],
 ) {
-  require lists_plausible(scores, histories.size, change_cost, margin, at, plausible)
+  require lists_plausible(scores, histories.size, change_cost, tolerance, at, plausible)
   require follows_plausible(offer, histories, value, plausible)
-  claim is_rightly_offered(offer, value, at, histories, scores, change_cost, margin)
+  claim is_rightly_offered(offer, value, at, histories, scores, change_cost, tolerance)
 }

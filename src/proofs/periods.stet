@@ -28,14 +28,14 @@ spec fn is_divided(
   scores: [List<Int>],
   count: Int,
   change_cost: Int,
-  margin: Int,
+  tolerance: Int,
   best: [Int],
 ) -> Bool {
   change_cost >= 0
     and comes_close(scores, count, change_cost, 0, best)
     and is_division(periods, scores.size)
     and every period in periods {
-      is_run(best, period.start, period.end) and has_right_fits(period, scores, count, margin)
+      is_run(best, period.start, period.end) and has_right_fits(period, scores, count, tolerance)
     }
 }
 
@@ -44,18 +44,18 @@ proof fn first_periods_lose_nothing(
   scores: [List<Int>],
   count: Int,
   change_cost: Int,
-  margin: Int,
+  tolerance: Int,
   best: [Int],
   at: Int,
 ) {
-  require is_divided(periods, scores, count, change_cost, margin, best), 0 <= at < periods.size
+  require is_divided(periods, scores, count, change_cost, tolerance, best), 0 <= at < periods.size
   claim search.total(scores, change_cost, best[..periods[at].end])
     <= division_total(periods[..at + 1], scores, change_cost)
   decreases at
 
   total_of_run(scores, change_cost, best, periods[at].start, periods[at].end)
   if at > 0 {
-    first_periods_lose_nothing(periods, scores, count, change_cost, margin, best, at - 1)
+    first_periods_lose_nothing(periods, scores, count, change_cost, tolerance, best, at - 1)
   }
 }
 
@@ -64,14 +64,22 @@ proof fn division_is_unbeaten(
   scores: [List<Int>],
   count: Int,
   change_cost: Int,
-  margin: Int,
+  tolerance: Int,
   best: [Int],
 ) {
-  require is_divided(periods, scores, count, change_cost, margin, best)
+  require is_divided(periods, scores, count, change_cost, tolerance, best)
   claim is_unbeaten(periods, scores, count, change_cost)
 
   if periods.size > 0 {
-    first_periods_lose_nothing(periods, scores, count, change_cost, margin, best, periods.size - 1)
+    first_periods_lose_nothing(
+      periods,
+      scores,
+      count,
+      change_cost,
+      tolerance,
+      best,
+      periods.size - 1,
+    )
   }
 }
 
@@ -120,32 +128,32 @@ proof fn fit_is_plausible(
   scores: [List<Int>],
   count: Int,
   change_cost: Int,
-  margin: Int,
+  tolerance: Int,
   best: [Int],
   fit: Fit,
   at: Int,
 ) {
   require is_problem(scores, count, change_cost), comes_close(scores, count, change_cost, 0, best)
-  require is_run(best, period.start, period.end), has_right_fits(period, scores, count, margin)
+  require is_run(best, period.start, period.end), has_right_fits(period, scores, count, tolerance)
   require period.fits.has(fit), period.start <= at < period.end
-  claim is_plausible(scores, count, change_cost, margin, at, fit.history)
+  claim is_plausible(scores, count, change_cost, tolerance, at, fit.history)
 
   swap_adds_no_change(scores, change_cost, best, period.start, period.end, fit.history, best.size)
 
   // The best assignment still comes close when this period is given the fit's history.
   other = with_history(best, period.start, period.end, fit.history)
-  search.close_choices_are_plausible(scores, count, change_cost, margin, other, at)
+  search.close_choices_are_plausible(scores, count, change_cost, tolerance, other, at)
 }
 
 pub proof fn equal_scores_tie(
   period: Period,
   scores: [List<Int>],
   count: Int,
-  margin: Int,
+  tolerance: Int,
   one: Int,
   other: Int,
 ) {
-  require has_right_fits(period, scores, count, margin), score_alike(scores, one, other)
+  require has_right_fits(period, scores, count, tolerance), score_alike(scores, one, other)
   require 0 <= one < count, 0 <= other < count
   claim are_tied(period, one, other)
 }

@@ -110,13 +110,13 @@ pub proof fn close_choices_are_plausible(
   scores: [List<Int>],
   count: Int,
   change_cost: Int,
-  margin: Int,
+  tolerance: Int,
   choices: [Int],
   at: Int,
 ) {
   require is_problem(scores, count, change_cost), 0 <= at < scores.size
-  require comes_close(scores, count, change_cost, margin, choices)
-  claim is_plausible(scores, count, change_cost, margin, at, choices[at])
+  require comes_close(scores, count, change_cost, tolerance, choices)
+  claim is_plausible(scores, count, change_cost, tolerance, at, choices[at])
 }
 
 // The history that's best next to this one, given the totals on that side.
@@ -201,7 +201,7 @@ proof fn bound_is_reached(
   scores: [List<Int>],
   count: Int,
   change_cost: Int,
-  margin: Int,
+  tolerance: Int,
   behind: [List<Int>],
   ahead: [List<Int>],
   at: Int,
@@ -209,8 +209,8 @@ proof fn bound_is_reached(
 ) {
   require is_problem(scores, count, change_cost), 0 <= at < scores.size, 0 <= history < count
   require is_behind(scores, count, change_cost, behind), is_ahead(scores, count, change_cost, ahead)
-  require through(scores, behind, ahead, at, history) >= top(ahead[0]) - margin
-  claim is_plausible(scores, count, change_cost, margin, at, history)
+  require through(scores, behind, ahead, at, history) >= top(ahead[0]) - tolerance
+  claim is_plausible(scores, count, change_cost, tolerance, at, history)
 
   start = best_start(behind, change_cost, at, history)
   best_start_reaches_behind(scores, count, change_cost, behind, at, history)
@@ -225,7 +225,7 @@ proof fn bound_is_reached(
 
   // The assignment that does it is the best start, completed in the best way.
   whole = completed(ahead, change_cost, start)
-  close_choices_are_plausible(scores, count, change_cost, margin, whole, at)
+  close_choices_are_plausible(scores, count, change_cost, tolerance, whole, at)
 }
 
 pub spec fn score_alike(scores: [List<Int>], one: Int, other: Int) -> Bool {
@@ -264,20 +264,20 @@ pub proof fn equal_scores_are_equally_plausible(
   scores: [List<Int>],
   count: Int,
   change_cost: Int,
-  margin: Int,
+  tolerance: Int,
   at: Int,
   one: Int,
   other: Int,
 ) {
   require is_problem(scores, count, change_cost), score_alike(scores, one, other)
   require 0 <= at < scores.size, 0 <= other < count
-  claim if is_plausible(scores, count, change_cost, margin, at, one) {
-    is_plausible(scores, count, change_cost, margin, at, other)
+  claim if is_plausible(scores, count, change_cost, tolerance, at, one) {
+    is_plausible(scores, count, change_cost, tolerance, at, other)
   }
 
   prove every choices: List<Int> {
-    if comes_close(scores, count, change_cost, margin, choices) and choices.get(at) == one {
-      is_plausible(scores, count, change_cost, margin, at, other)
+    if comes_close(scores, count, change_cost, tolerance, choices) and choices.get(at) == one {
+      is_plausible(scores, count, change_cost, tolerance, at, other)
     }
   } by {
     replacing_loses_nothing(scores, change_cost, choices, one, other, choices.size)
@@ -285,7 +285,7 @@ pub proof fn equal_scores_are_equally_plausible(
       scores,
       count,
       change_cost,
-      margin,
+      tolerance,
       replaced(choices, one, other),
       at,
     )
