@@ -31,7 +31,7 @@ type Command =
   // report the likely periods, and what fits nothing
   | periods(series: cli.FileOrDash, Inquiry)
   // print each value's readings and ranges, as CSV
-  | readings(series: cli.FileOrDash, Inquiry, Columns)
+  | readings(series: cli.FileOrDash, Inquiry, Extras)
   // list the values that each history can produce
   | values(Window)
 
@@ -44,7 +44,7 @@ data Inquiry {
   close_odds: Odds = 100,      // report every explanation that the best beats by at most these odds
 }
 
-data Columns {
+data Extras {
   plus_minus: Bool,  // add each range's margin, from the archived value to its farther end
 }
 
@@ -123,9 +123,9 @@ fn warn_of_extremes(extremes: [series.Entry]) {
 }
 
 // Findings come from one place, which gives the warnings.
-claim never uses findings.investigate except [investigate]
+claim never uses findings.investigate except [findings_for]
 
-fn investigate(file: cli.FileOrDash, inquiry: Inquiry, candidates: Candidates) -> Findings {
+fn findings_for(file: cli.FileOrDash, inquiry: Inquiry, candidates: Candidates) -> Findings {
   // No value beyond the weather's limits is explained without a warning. It's given before the
   // findings are returned, since a closed pipe may end the program while they're being printed.
   claim after findings.investigate(_, given, _) returned found {
@@ -158,12 +158,12 @@ fn run(options: Options) {
   candidates = read_candidates(options)
   match options.command {
     :periods(file, inquiry) => {
-      found = investigate(file, inquiry, candidates)
+      found = findings_for(file, inquiry, candidates)
       print(add => add(report.text(found, candidates)))
     }
-    :readings(file, inquiry, columns) => {
-      found = investigate(file, inquiry, candidates)
-      print(add => readings.write(found, candidates, columns.plus_minus, add))
+    :readings(file, inquiry, extras) => {
+      found = findings_for(file, inquiry, candidates)
+      print(add => readings.write(found, candidates, extras.plus_minus, add))
 
       // The table usually goes to a file, where these would be easy to miss.
       if not found.unfit.is_empty() {
