@@ -2,16 +2,9 @@
 
 import io
 import ./candidates { Candidates }
-import ./histories { History, Origin, produces, sent_through, values_are_marks }
+import ./histories { History, Origin, is_origin, produces, values_are_marks }
 import ./notation { history_text, readings_text }
 import ./scales { Degrees, Temperature, with_places }
-
-// These readings give the value through the history, and no others do.
-spec fn is_origin(origin: Origin, history: History, ticks: Int) -> Bool {
-  origin.first_sum <= origin.last_sum and every sum: Int {
-    (sent_through(history, sum) == ticks) == (origin.first_sum <= sum <= origin.last_sum)
-  }
-}
 
 // Writes a line at a time, since a fine step over a wide range gives very many.
 pub fn write(

@@ -74,6 +74,13 @@ pub spec fn produces(history: History, value: Int) -> Bool {
   any sum: Int { sent_through(history, sum) == value }
 }
 
+// The origin's readings give the value through the history, and no others do.
+pub spec fn is_origin(origin: Origin, history: History, value: Int) -> Bool {
+  origin.first_sum <= origin.last_sum and every sum: Int {
+    (sent_through(history, sum) == value) == (origin.first_sum <= sum <= origin.last_sum)
+  }
+}
+
 pub spec fn holds(span: Span, temperature: Int) -> Bool { span.low <= temperature <= span.high }
 
 // Whatever a history produces is one of the marks of its last step.

@@ -1,7 +1,7 @@
 // What's offered for one archived value: its possible original readings, and its ranges.
 // Temperatures are in ticks, and a history is known by its place in the list of candidates.
 
-import ./histories { History, Origin, Span, holds, may_archive, produces, sent_through }
+import ./histories { History, Origin, Span, holds, is_origin, may_archive, produces }
 
 pub data Proposal { history: Int, origin: Origin }
 
@@ -13,16 +13,6 @@ pub data Offer {
 
 pub fn Offer.includes(self, history: Int) -> Bool {
   @proposals.any(proposal => proposal.history == history)
-}
-
-// The proposal's readings reproduce the value through its history, and no other reading does.
-pub spec fn is_exact(proposal: Proposal, histories: [History], value: Int) -> Bool {
-  0 <= proposal.history < histories.size
-    and proposal.origin.first_sum <= proposal.origin.last_sum
-    and every sum: Int {
-      (sent_through(histories[proposal.history], sum) == value)
-        == (proposal.origin.first_sum <= sum <= proposal.origin.last_sum)
-    }
 }
 
 // The span holds every temperature that the history could archive as the value.
@@ -45,7 +35,8 @@ spec fn accounts_for(offer: Offer, histories: [History], temperature: Int, value
 pub spec fn is_honest(offer: Offer, histories: [History], value: Int) -> Bool {
   offer.proposals.size > 0
     and every proposal in offer.proposals {
-      is_exact(proposal, histories, value)
+      0 <= proposal.history < histories.size
+        and is_origin(proposal.origin, histories[proposal.history], value)
         and covers(offer.range, histories[proposal.history], value)
     }
     and accounts_for(offer, histories, offer.range.low, value)
@@ -58,7 +49,8 @@ pub spec fn is_honest(offer: Offer, histories: [History], value: Int) -> Bool {
 // A proposal for each history that can produce the value.
 fn every_proposal(histories: [History], value: Int) -> List<Proposal> {
   claim every proposal in result {
-    is_exact(proposal, histories, value)
+    0 <= proposal.history < histories.size
+      and is_origin(proposal.origin, histories[proposal.history], value)
       and produces(histories[proposal.history], value)
       and covers(proposal.origin.span, histories[proposal.history], value)
       and may_archive(histories[proposal.history], proposal.origin.span.low, value)
