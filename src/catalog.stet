@@ -3,7 +3,7 @@
 import io
 import ./candidates { Candidates }
 import ./histories { History, Origin, is_origin, produces, values_are_marks }
-import ./notation { history_text, readings_text }
+import ./notation { absent_digits, history_text, readings_text }
 import ./scales { Degrees, Temperature, with_places }
 
 // Writes a line at a time, since a fine step over a wide range gives very many.
@@ -107,14 +107,4 @@ fn write_value(
 ) {
   shown = "{with_places(value, candidates.places)}{candidates.scale.symbol}"
   add("  {shown.pad_start(8)}  from {readings_text(history, origin)}\n")
-}
-
-// The digits whose count is 0.
-pub fn absent_digits(counts: [Int; 10]) -> Text {
-  var absent = List<Text>()
-  for digit, count in counts {
-    if count == 0 { absent.push("{digit}") }
-  }
-
-  if absent.is_empty() { "none" } else { absent.join(" ") }
 }

@@ -1,5 +1,6 @@
-// How histories and readings are written. `1F/0.1C:truncate` is a thermometer that was read to
-// whole Fahrenheit degrees, whose readings were converted to Celsius and cut off after the tenths.
+// How histories, readings and final digits are written. `1F/0.1C:truncate` is a thermometer that
+// was read to whole Fahrenheit degrees, whose readings were converted to Celsius and cut off after
+// the tenths.
 
 import ./histories { History, Origin, ends_by_rounding }
 import ./observations { Count, Observation }
@@ -113,4 +114,14 @@ pub fn readings_text(history: History, origin: Origin) -> Text {
   if origin.first_sum == origin.last_sum { return first }
 
   "{first} to {reading_text(step, origin.last_sum)}"
+}
+
+// The digits whose count is 0.
+pub fn absent_digits(counts: [Int; 10]) -> Text {
+  var absent = List<Text>()
+  for digit, count in counts {
+    if count == 0 { absent.push("{digit}") }
+  }
+
+  if absent.is_empty() { "none" } else { absent.join(" ") }
 }

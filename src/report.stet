@@ -3,9 +3,8 @@
 import printf
 import unicode
 import ./candidates { Candidates }
-import ./catalog { absent_digits }
 import ./findings { Explained, Findings, Unfit }
-import ./notation { history_text }
+import ./notation { absent_digits, history_text }
 import ./odds { odds_of }
 import ./periods { Fit, Period }
 import ./scales { places_of }
