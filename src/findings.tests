@@ -1,9 +1,8 @@
 import random
-import ./helpers { archive, candidates_of }
+import ./helpers { archive, candidates_of, usual_odds }
 import ./notation { history_text, parse_history }
 import ./scales { Degrees }
 
-const usual = Caution { change_odds: 10_000, stray_odds: 1000, close_odds: 100 }
 const six = "0.1C 0.5C 1C 0.1F/0.1C 1F/0.1C 0.5R/0.1C"
 
 // Made-up daily temperatures, and what the archive says once each era's history has had them.
@@ -28,7 +27,7 @@ fn station(eras: [(Str, Int)], seed: Int) -> Station {
 }
 
 fn findings_of(text: Str, given: Str) -> Findings {
-  investigate(series.parse(text, series.Layout {}).entries, candidates_of(given), usual)
+  investigate(series.parse(text, series.Layout {}).entries, candidates_of(given), usual_odds)
 }
 
 // Each period's histories, in the candidates' order.
@@ -37,6 +36,13 @@ fn named(findings: Findings, given: Str) -> List<Text> {
   findings.periods.map(period => {
     period.fits.map(fit => history_text(histories[fit.history])).sorted().join(" ")
   })
+}
+
+fn expect_ranges_hold(findings: Findings, truths: [Int]) {
+  for at, truth in truths {
+    range = findings.explained[at].offer.range
+    expect range.low <= truth <= range.high
+  }
 }
 
 test "changes of practice are found, and the ranges hold the true temperatures" {
@@ -49,10 +55,7 @@ test "changes of practice are found, and the ranges hold the true temperatures" 
     expect period.latest_start - period.earliest_start < 20
   }
 
-  for at, truth in made.truths {
-    range = findings.explained[at].offer.range
-    expect range.low <= truth <= range.high
-  }
+  expect_ranges_hold(findings, made.truths)
 }
 
 test "a steady practice is one period, even where only the digits' frequencies show it" {
@@ -65,10 +68,7 @@ test "twenty years of means or corrected values are one period, whose ranges hol
   made = station([(history, 7305)], 1)
   findings = findings_of(made.text, "{six} {history}")
   expect named(findings, "{six} {history}") == [history]
-  for at, truth in made.truths {
-    range = findings.explained[at].offer.range
-    expect range.low <= truth <= range.high
-  }
+  expect_ranges_hold(findings, made.truths)
 }
 
 test "a mean's own sums don't rule it out in favor of a finer mean" {
@@ -85,10 +85,7 @@ test "twenty years of a fine mean keep their history, and their ranges hold the 
   made = station([(history, 7305)], 1)
   findings = findings_of(made.text, given)
   expect named(findings, given) == [history]
-  for at, truth in made.truths {
-    range = findings.explained[at].offer.range
-    expect range.low <= truth <= range.high
-  }
+  expect_ranges_hold(findings, made.truths)
 }
 
 test "histories that leave the same digits tie, in a climate that crosses zero" {
@@ -126,10 +123,7 @@ test "a station with two daily peaks keeps its true history, and its ranges hold
 
   findings = findings_of(text, "0.5C 1C 1F/1C")
   expect named(findings, "0.5C 1C 1F/1C") == ["1C 1F/1C"]
-  for at, truth in truths {
-    range = findings.explained[at].offer.range
-    expect range.low <= truth <= range.high
-  }
+  expect_ranges_hold(findings, truths)
 }
 
 test "an undeclared marker that fits nothing doesn't make a narrow climate look wide" {
@@ -165,9 +159,9 @@ test "with nothing to explain there are no periods" {
   expect findings_of(each("", "NA", "12.25"), six).periods.is_empty()
 }
 
-type Tenths = Int where -30 <= it <= 30
+type NearZero = Int where -30 <= it <= 30
 
-test "the order of the candidates changes nothing" (values: List<Tenths>) {
+test "the order of the candidates changes nothing" (values: List<NearZero>) {
   text = values.map(tenths => "{Degrees.units(tenths * 100_000)}\n").join("")
   one = findings_of(text, "1C 1F/0.1C 0.5R/0.1C 1C:floor")
   other = findings_of(text, "1C:floor 0.5R/0.1C 1F/0.1C 1C")
@@ -179,7 +173,7 @@ type Whole = Int where 20 <= it <= 30
 
 test "values that are missing or fit nothing change no period and no offer" (
   values: List<Whole>,
-  others: List<Tenths>,
+  others: List<NearZero>,
 ) {
   given = "1C 1F/1C 1R/1C"
   text = values.map(value => "{value}\n").join("")
@@ -215,7 +209,7 @@ test "no climate and no odds part histories that must tie" (peaks: Peaks, cautio
 }
 
 test "no series and no odds part a mean from what it imitates" (
-  values: List<Tenths>,
+  values: List<NearZero>,
   caution: Caution,
 ) {
   twins = each(

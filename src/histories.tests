@@ -1,3 +1,4 @@
+import ./helpers { celsius }
 import ./notation { parse_history }
 import ./scales { Degrees }
 
@@ -7,8 +8,6 @@ const fahrenheit = History {
   observed: Observation { step: Step { scale: :fahrenheit, size: 1 } },
   later: [:round(tenths)],
 }
-
-fn celsius(degrees: Degrees) -> Int { Scale.celsius.ticks(degrees) }
 
 test "12.2 C was read as 54 F, and 12.3 C can't come from a whole Fahrenheit degree" {
   span = Span { low: Scale.fahrenheit.ticks(53.5), high: Scale.fahrenheit.ticks(54.5) - 1 }

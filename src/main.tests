@@ -1,6 +1,7 @@
 // These tests run the real main on a simulated machine.
 import csv
 import server/scenarios { CommandResult, run_command, write_file }
+import ./helpers { Tenths, written }
 import ./scales { Degrees }
 
 fn with_tool(scene: fn()) {
@@ -15,6 +16,10 @@ fn refusal(message: Str) -> CommandResult {
 fn expect_refusal(outcome: CommandResult, words: Str) {
   expect outcome.exit_code == 1 and outcome.stdout == ""
   expect outcome.stderr.contains(words)
+}
+
+fn unfit_warning(count: Int) -> Text {
+  "detective: values that fit no history, and are marked unfit: {count}\n"
 }
 
 test "values lists what each history can produce" with scenarios {
@@ -142,7 +147,7 @@ test "readings has a row for every row, with the value as it was written" with s
     9,h,-9999,unfit: below absolute zero,,,,,,
 
     """
-  stderr = "detective: values that fit no history, and are marked unfit: 3\n"
+  stderr = unfit_warning(3)
   with_tool(() => {
     expect run_command(
       "readings - --column temp --histories histories --stray-odds 5 --close-odds 2",
@@ -371,8 +376,7 @@ test "the warning leaves out the limits themselves and unfit values, even with -
     5,,141,fits,1,140.500,141.500,140.500,141.500,141F by 1F
 
     """
-  stderr = extremes_warning(1, 5, "141")
-    + "detective: values that fit no history, and are marked unfit: 1\n"
+  stderr = extremes_warning(1, 5, "141") + unfit_warning(1)
   with_tool(() => {
     expect run_command("readings - -H 1F --column temp", input: "temp\n-130\n140\n-9999\n141\n")
       == CommandResult { stdout, stderr }
@@ -522,13 +526,7 @@ test "a list that's refused for its decimal commas is told so" with scenarios {
   })
 }
 
-type Tenths = Int where -400 <= it <= 400
 type FewTenths = List<Tenths> where 1 <= it.size <= 4
-
-// Each value as a transcriber writes it, with this decimal mark.
-fn written(values: [Tenths], mark: Str) -> List<Text> {
-  values.map(tenths => "{(F64(tenths) / 10.0).to_fixed(1)}".replace(".", mark))
-}
 
 fn archived_cells(table_text: Str) -> List<Text> {
   csv.rows(table_text, ',')[1..].map(row => row[2])
@@ -704,8 +702,6 @@ test "a correction that begins partway is a change of practice" with scenarios {
   })
 }
 
-const one_unfit = "detective: values that fit no history, and are marked unfit: 1\n"
-
 test "values lists the sums behind a mean" with scenarios {
   stdout = """
     0.1C/mean2/0.1C:half-even
@@ -743,7 +739,7 @@ test "a mean is offered with the finer step that it imitates" with scenarios {
   command = "readings - -H 1F/mean2/0.1C -H 0.5F/0.1C"
   with_tool(() => {
     expect run_command(command, input: "12.5\n12.2\n-0.3\n12.3\n-18.1\n")
-      == CommandResult { stdout, stderr: one_unfit }
+      == CommandResult { stdout, stderr: unfit_warning(1) }
   })
 }
 
@@ -796,7 +792,7 @@ test "a mean can be corrected" with scenarios {
   command = "readings - -H 0.5R:floor/mean3/+0.2R/0.1C"
   with_tool(() => {
     expect run_command(command, input: "10.3\n0.0\n-5.2\n10.4\n")
-      == CommandResult { stdout, stderr: one_unfit }
+      == CommandResult { stdout, stderr: unfit_warning(1) }
   })
 }
 
@@ -854,7 +850,7 @@ test "missing and unfit values have no margins" with scenarios {
     1871-05-06,-5.0
 
     """
-  stderr = "detective: values that fit no history, and are marked unfit: 2\n"
+  stderr = unfit_warning(2)
   with_tool(() => {
     write_file("station.csv", series)
     expect run_command("readings station.csv -H 1F/0.1C --missing=-99.9 --plus-minus")

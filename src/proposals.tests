@@ -1,9 +1,8 @@
+import ./helpers { celsius }
 import ./notation { parse_history }
-import ./scales { Degrees, Scale }
+import ./scales { Scale }
 
 const usual = [parse_history("0.1C"), parse_history("1C"), parse_history("1F/0.1C")]
-
-fn celsius(degrees: Degrees) -> Int { Scale.celsius.ticks(degrees) }
 
 test "the range is the plausible history's, and the outer range is every candidate's" {
   found = offer(usual, celsius(12.2), [0])

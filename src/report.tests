@@ -1,10 +1,10 @@
-import ./helpers { candidates_of }
+import ./helpers { candidates_of, usual_odds }
 import ./series
 
 fn report_on(values: Str, histories: Str) -> Text {
   given = candidates_of(histories)
-  caution = findings.Caution { change_odds: 10_000, stray_odds: 1000, close_odds: 100 }
-  text(findings.investigate(series.parse(values, series.Layout {}).entries, given, caution), given)
+  entries = series.parse(values, series.Layout {}).entries
+  text(findings.investigate(entries, given, usual_odds), given)
 }
 
 test "ties and near ties are named as such" {

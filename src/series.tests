@@ -1,3 +1,5 @@
+import ./helpers { Tenths, written }
+
 fn contents(text: Str, layout: Layout = Layout {}) -> List<Content> {
   parse(text, layout).entries.map(entry => entry.content)
 }
@@ -77,12 +79,7 @@ test "another separator doesn't displace the comma unless it's inside every line
   expect contents(text, Layout { column: "t" }) == [:number(2), :number(2)]
 }
 
-type Tenths = Int where -400 <= it <= 400
 type SomeTenths = List<Tenths> where 3 <= it.size <= 6
-
-fn with_commas(values: [Tenths]) -> List<Text> {
-  values.map(tenths => (F64(tenths) / 10.0).to_fixed(1).replace(".", ","))
-}
 
 // The parts of a transcribed table. A semicolon stands for its separator, and # for a value.
 table TopLine | text: Str {
@@ -115,7 +112,7 @@ test "a table with decimal commas is read whole or refused, whatever else is in 
   place: u8,
 ) {
   padding = each("", " ")
-  cells = with_commas(values).map(cell => "{padding}{cell}{padding}")
+  cells = written(values, ",").map(cell => "{padding}{cell}{padding}")
 
   // The separator is guessed from the first 20 rows, so a long table may fare differently.
   var rows = List.filled(each(1, 10), cells).join([]).map(cell => shape.text.replace("#", cell))
@@ -180,7 +177,7 @@ test "a list with decimal commas is refused or doubted, however its lines are wr
   listed: SomeListed,
 ) {
   rows = listed.map(row => {
-    number = "{with_commas([row.value])[0]}{row.tail.text}"
+    number = "{written([row.value], ",")[0]}{row.tail.text}"
     "{row.lead.text}{row.left.text}{number}{row.right.text}\n"
   })
 
