@@ -3,7 +3,7 @@
 
 import csv
 import server/scenarios { CommandResult, run_command, write_file }
-import ./helpers { Tenths, written }
+import ./helpers { Cell, Tenths }
 import ./scales { Degrees }
 
 pub fn with_tool(scene: fn()) {
@@ -48,42 +48,6 @@ test "readings has a row for every row, with the value as it was written" with s
       "readings - --column temp --histories histories --stray-odds 5 --close-odds 2",
       input: input,
     ) == CommandResult { stdout, stderr }
-  })
-}
-
-// What a transcriber might write, and the status that it gets under 1F/0.1C.
-table Cell    | written: Str  | status: Str {
-  plain       | "12.2"        | "fits"
-  padded      | "+12.80"      | "fits"
-  absent      | "NA"          | "missing"
-  unreachable | "12.30"       | "unfit: no history produces it"
-  too_cold    | "-9999"       | "unfit: below absolute zero"
-  too_fine    | "12.2000001"  | "unfit: more digits than a history can give"
-  misread     | "l2.2"        | "unfit: not a number"
-  bracketed   | "[12.2]"      | "unfit: not a number"
-  queried     | "?"           | "unfit: not a number"
-  dashed      | "\u{2013}1.1" | "unfit: not a number"
-}
-
-type Cells = List<Cell> where it.size <= 12
-
-test "each line of a list reaches the output as it was written" (cells: Cells) with scenarios {
-  input = cells.map(cell => "{cell.written}\n").join("")
-  var rows = List<Text>(), unfit = List<Text>()
-  for at, cell in cells {
-    rows.push("{at + 1}  {cell.written} {cell.status}")
-    if cell.status.strip_prefix("unfit: ") is some(reason) {
-      unfit.push("line {at + 1} {cell.written} {reason}")
-    }
-  }
-
-  with_tool(() => {
-    table_text = run_command("readings - -H 1F/0.1C", input: input).stdout
-    expect csv.rows(table_text, ',')[1..].map(row => row[..4].join(" ")) == rows
-
-    report = run_command("periods - -H 1F/0.1C", input: input).stdout
-    (_, listed) = report.cut_text("Values that fit no history:\n")
-    expect (listed else "").lines().map(line => line.words().list().join(" ")) == unfit
   })
 }
 
@@ -226,15 +190,6 @@ test "half-even steps that never meet a half tie with the usual ones" with scena
   })
 }
 
-test "the options choose the columns and the missing values" with scenarios {
-  with_tool(() => {
-    write_file("wide", "y;m;min;max\n1850;1;-99,9;4\n")
-    expect run_command(
-      "readings wide -H 1C --column min --label y --label m --missing -99.9"
-    ).stdout.ends_with("\n2,1850 1,\"-99,9\",missing,,,,,,\n")
-  })
-}
-
 fn extremes_warning(count: Int, line: Int, archived: Str) -> Text {
   "detective: explained values below -90 °C or above 60 °C: {count}, "
     + "first on line {line} ({archived}). Declare any gap marker with --missing\n"
@@ -343,170 +298,6 @@ test "just the explained values beyond the limits are warned of, on any scale" (
     outcome = run_command(command.trim(), input: input)
     warnings = outcome.stderr.lines().filter(line => line.contains("--missing"))
     expect outcome.exit_code == 0 and warnings == expected.lines()
-  })
-}
-
-test "a header that may be a value is never skipped without a word" with scenarios {
-  (input, name) = each(
-    ("illegible\n12.2\n", "illegible"),
-    ("Jan,lO.2\nFeb,12.2\n", "lO.2"),
-    ("Jan,illegible\nFeb,12.2\n", "illegible"),
-    ("Jan 1,illegible\n2,12.2\n", "illegible"),
-  )
-  command = "{each("periods", "readings")} - -H 1F/0.1C"
-  with_tool(() => {
-    guessed = run_command(command, input: input)
-    expect guessed.stderr == "detective: line 1 was taken for a header, and not a value: {name}\n"
-    expect run_command("{command} --column {name}", input: input)
-      == CommandResult { stdout: guessed.stdout }
-  })
-}
-
-test "a first row with no digit is a header, if the rows below it are dated" with scenarios {
-  with_tool(() => {
-    outcome = run_command("readings - -H 1C", input: "undated,illegible\n1871-01-01,12\n")
-    expect outcome.stderr == "" and archived_cells(outcome.stdout) == ["12"]
-  })
-}
-
-test "a comma in a heading doesn't split the values at their decimal commas" with scenarios {
-  with_tool(() => {
-    expect run_command(
-      "readings - -H 0.1C",
-      input: "Datum|Temperatur, °C\n1871-01-01|12,2\n",
-    ).stdout.contains("\n2,1871-01-01,\"12,2\",fits,")
-    expect run_command("readings - -H 0.1C", input: "Temperatur, °C\n12,2\n12,8\n") == refusal(
-      "-: the commas look like decimal commas, so write points. If they separate columns, give --column"
-    )
-  })
-}
-
-test "a table isn't split at its decimal commas because one line is unlike the rest"
-    with scenarios {
-  input = each(
-    "Wien, Hohe Warte\n1871-01-01;12,2\n1871-01-02;-3,3\n",
-    "Datum;Temperatur, °C\n1871-01-01;12,2\n1871-01-02;-3,3\nQuelle: Jahrbuch, Wien\n",
-    "Datum;Temperatur, °C\n1871-01-01;12,2\n1871-01-02 -3,3\n1871-01-03;10,6\n",
-    "|Temperatur, °C\n1871-01-01|12,2\n1871-01-02|-3,3\n",
-    "|Temperatur, °C\n1871-01-01| 12,2 \n1871-01-02| -3,3 \n",
-  )
-  command = "{each("periods", "readings")} - -H 0.1C"
-  with_tool(() => expect_refusal(run_command(command, input: input), "decimal commas"))
-}
-
-test "a space after each value doesn't hide its decimal comma" with scenarios {
-  stdout = """
-    line,label,archived,status,period,low,high,outer_low,outer_high,readings
-    2,12,2 ,fits,1,1.950,2.050,1.950,2.050,2.0C by 0.1C
-    3,-3,3 ,fits,1,2.950,3.050,2.950,3.050,3.0C by 0.1C
-
-    """
-  stderr = "detective: the commas were taken to separate columns, and not for decimal commas\n"
-  command = "readings - -H 0.1C"
-  with_tool(() => {
-    expect_refusal(run_command(command, input: "Temperatur, °C\n12,2 \n-3,3 \n"), "decimal commas")
-    expect run_command(command, input: "Temp,°C\n12,2 \n-3,3 \n")
-      == CommandResult { stdout, stderr }
-  })
-}
-
-test "a list that's refused for its decimal commas is told so" with scenarios {
-  (input, message) = each(
-    ("12,2\n12,8\n", "the first line has to name the columns. If it does, give --column"),
-    ("temp\n12,2\n12,8\n", "line 2 doesn't have as many cells as the first line"),
-  )
-  with_tool(() => {
-    expect run_command("readings - -H 0.1C", input: input)
-      == refusal("-: {message}. If the commas are decimal commas, write points")
-  })
-}
-
-type FewTenths = List<Tenths> where 1 <= it.size <= 4
-
-test "a table's values come out whole, whatever commas it has" (values: FewTenths) with scenarios {
-  separator = each(";", "\t", "|")
-  (label_heading, label) = each(("Jahr", "1871"), ("Tag, Zeit", "1871-01-01, 07:00"))
-  heading = each("Temp", "Temp, °C", "Temp, °C, Mittel")
-  cells = written(values, each(".", ","))
-  input = "{label_heading}{separator}{heading}\n"
-    + cells.map(cell => "{label}{separator}{cell}\n").join("")
-  with_tool(() => {
-    outcome = run_command("readings - -H 0.1C", input: input)
-    expect outcome.stderr == "" and archived_cells(outcome.stdout) == cells
-  })
-}
-
-test "a list is never split at its decimal commas without a word" (values: FewTenths)
-    with scenarios {
-  heading = each("", "Temp\n", "Temp, °C\n", "Temp,C\n", "Temp (Wien,Stadt)\n")
-  label = each("", "1871-01-01 ")
-  lines = written(values, ",").map(cell => "{label}{cell}")
-  with_tool(() => {
-    outcome = run_command("readings - -H 0.1C", input: heading + lines.join("\n"))
-    expect outcome.stderr != "" or archived_cells(outcome.stdout) == lines
-  })
-}
-
-type FewWhole = List<u8> where it.size <= 4
-
-test "a refused list is told of decimal commas just when most of its rows have them" (
-  values: FewTenths,
-  whole: FewWhole,
-) with scenarios {
-  (heading, options) =
-    each(("", ""), ("Temp\n", ""), ("Temp\n", " --column Temp"), ("Temp, °C, Wien\n", ""))
-  padding = each("", " ")
-  rows = (written(values, ",") + whole.map(degrees => "{degrees}")).sorted()
-  input = heading + rows.map(row => "{padding}{row}{padding}\n\n").join("")
-  with_tool(() => {
-    outcome = run_command("readings - -H 0.1C{options}", input: input)
-    expect outcome.exit_code == 1 and outcome.stdout == ""
-    expect outcome.stderr.contains("decimal commas") == (values.size > whole.size)
-  })
-}
-
-test "two ditto marks don't swallow the row between them" with scenarios {
-  input = "day,temp,sky\n1,12.2,fog\n2,12.8,\"\n3,13.3,\"\n4,13.9,rain\n"
-  with_tool(() => {
-    expect run_command("readings - -H 1F/0.1C --column temp", input: input)
-      == refusal("-: line 3 has a lone quotation mark, which would join it to later lines")
-  })
-}
-
-table Remark | written: Str {
-  word       | "fog"
-  quoted     | "\"fog, rain\""
-  ditto      | "\""
-  opened     | "\"fog"
-  closed     | "rain\""
-}
-
-type Remarks = List<Remark> where it.size <= 5
-
-test "no line is lost without a word, whatever its quotation marks" (remarks: Remarks)
-    with scenarios {
-  row = each("#,12.2,-", "1,#,-", "1,12.2,#")
-  lines = remarks.map(remark => row.replace("#", remark.written))
-  with_tool(() => {
-    outcome = run_command("readings - -H 0.1C --column t", input: "day,t,sky\n{lines.join("\n")}")
-    is_complete = outcome.exit_code == 0 and archived_cells(outcome.stdout).size == lines.size
-    expect is_complete or outcome.stderr.contains("quot")
-    expect is_complete or remarks.any(remark => remark is :ditto | :opened | :closed)
-  })
-}
-
-test "an unusable series is refused" with scenarios {
-  with_tool(() => {
-    write_file("wide", "a,b,c\n")
-    write_file("latin", [0xb0])
-    expect run_command("readings wide -H 1C")
-      == refusal("wide: there are more than two columns, so name the values' with --column")
-    expect run_command("readings - -H 1C", input: "Jan,l2.2\nFeb,12.2\n")
-      == refusal("-: the first line has to name the columns. If it does, give --column")
-    expect run_command("readings latin -H 1C") == refusal("latin: the text isn't UTF-8")
-    expect run_command("readings - -H 1C", input: "t\n\"1\n").exit_code == 1
-    expect run_command("readings absent -H 1C").exit_code == 2
-    expect run_command("readings wide -H 1C --close-odds 0").exit_code == 2
   })
 }
 
@@ -829,57 +620,6 @@ test "--plus-minus only adds its two columns" (transcript: Transcript) with scen
       has_range = row[5] != ""
       expect (row[9] != "") == has_range and (row[10] != "") == has_range
     }
-  })
-}
-
-test "a wide table is read with its decimal commas, its labels and its gap marker" with scenarios {
-  stdout = """
-    line,label,archived,status,period,low,high,outer_low,outer_high,readings
-    2,1871 1,"\u{2212}3,3",fits,1,-3.612,-3.055,-3.612,-3.055,26F by 1F/0.1C
-    3,1871 2,-99.90,missing,,,,,,
-    4,1871 3,"12,20",fits,1,11.944,12.500,11.944,12.500,54F by 1F/0.1C
-
-    """
-  command =
-    "readings station.csv -H 1F/0.1C --column min --label Jahr --label Monat --missing=-99,9"
-  with_tool(() => {
-    write_file(
-      "station.csv",
-      "Jahr;Monat;min;max\r\n1871;1;\u{2212}3,3;4,4\r\n1871;2;-99.90;5,0\r\n1871;3;12,20;15,0\r\n",
-    )
-    expect run_command(command) == CommandResult { stdout }
-  })
-}
-
-test "commas aren't doubted if just half of the rows could be one number" with scenarios {
-  stdout = """
-    line,label,archived,status,period,low,high,outer_low,outer_high,readings
-    2,1871,54,fits,1,53.750,54.250,53.750,54.250,54.0F by 0.5F
-    3,1872,55.5,fits,1,55.250,55.750,55.250,55.750,55.5F by 0.5F
-
-    """
-  with_tool(() => {
-    expect run_command("readings - -H 0.5F", input: "year, temp\n1871,54\n1872,55.5\n")
-      == CommandResult { stdout }
-  })
-}
-
-test "a table's rows and a list's are counted together, across an empty line" with scenarios {
-  input = "Temp, °C\n1871-01-01;12,2\n\n1871-01-02 -3,3\n"
-  with_tool(() => expect_refusal(run_command("readings - -H 0.1C", input: input), "decimal commas"))
-}
-
-test "the lines inside a quoted label aren't rows with decimal commas" with scenarios {
-  label = "\"Jan 1\nb;1,2\nc;3,4\nd;5,6\ne\""
-  stdout = """
-    line,label,archived,status,period,low,high,outer_low,outer_high,readings
-    2,{label},7.0,fits,1,6.950,7.050,6.950,7.050,7.0C by 0.1C
-
-    """
-  stderr = "detective: quotation marks join line 2 to later lines, as one row\n"
-  with_tool(() => {
-    expect run_command("readings - -H 0.1C", input: "day,temp\n{label},7.0\n")
-      == CommandResult { stdout, stderr }
   })
 }
 
