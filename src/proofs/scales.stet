@@ -15,7 +15,6 @@ pub proof fn ticks_add_up(one: Int, other: Int, parts: Int) {
 
   below = 2 * first.floor_div(2) + 2 * second.floor_div(2)
   tick_is_exact(one + other, parts, below)
-  tick_is_exact(one + other, parts, below + 2)
   tick_is_exact(one + other, parts, below + 4)
 }
 
@@ -23,6 +22,7 @@ pub proof fn even_ticks_carry_over(even: Int, rest: Int, parts: Int) {
   require parts > 0, even % 2 == 0
   claim tick_of(even * parts + rest, parts) == even + tick_of(rest, parts)
 
+  // It's the case of adding ticks in which one is even.
   ticks_add_up(even * parts, rest, parts)
 }
 

@@ -23,8 +23,6 @@ proof fn finer_step_changes_nothing(fine: Step, coarse: Step, spread: Int) {
 
   prove every value: Int {
     if produces(converted, value) { produces(direct, value) }
-  } by {
-    prove sent_through(direct, chosen_mark(coarse, value)) == value
   }
 
   prove is_coarsest(coarse.pitch(), direct) and is_coarsest(coarse.pitch(), converted)
@@ -49,13 +47,11 @@ pub proof fn tied_histories_fit_alike(first: History, second: History, value: In
     // Saying which kind of tie it is saves the prover a long search.
     unfold must_tie(first, second, spread)
     if leave_same_digits(first, second, spread) {
-      unfold leave_same_digits(first, second, spread)
       prove is_coarsest(one, first) and is_coarsest(other, second)
     } else {
       same_step_same_width(first, second, value, a, b, spread)
     }
 
-    prove one * other_count == other * count
     lowest_terms_are_unique(
       one,
       count,
