@@ -45,7 +45,9 @@ fn read_checking_commas(text: Str, edit reader: RowReader, layout: Layout) -> Se
   }
 
   // Under a heading with a comma, a list passes for a table, as 1871,54 may really be. A file may
-  // mix such rows with those of a table that has another separator, so both kinds count.
+  // mix such rows with those of a table that has another separator, so both kinds count. The
+  // whole text has been read by now, so the entries line up with `body`, as `written_rows`
+  // explains.
   series.has_doubtful_commas = may_split_numbers
     and most_rows(body, at => may_be_split_number(series.entries[at]) or has_comma_cell(body[at]))
 
